@@ -1,0 +1,63 @@
+// Reads and writes the names of footage: 3 is a shot, 3b is one beat of it, and 3a-c is three.
+import ./footage { BeatId }
+import ./strip { Strip }
+
+pub type Mistake = nothing_named | unknown(Text) | repeated(BeatId)
+
+pub fn Mistake.message(self) -> Text {
+  match self {
+    :nothing_named => "Which footage? Name a shot (3), a beat (3b) or a run of beats (3a-c)."
+    :unknown(word) => "There's no footage called \"{word}\". Type bin to see what there is."
+    :repeated(id) => "There's only one print of {footage.entries[id].label()}."
+  }
+}
+
+pub fn parse(words: [Text]) -> Strip {
+  if words.is_empty() { fail Mistake.nothing_named }
+  var piece = Strip()
+  for word in words {
+    ids = parse_run(word) else fail Mistake.unknown(word)
+    for id in ids {
+      if not piece.push(id) { fail Mistake.repeated(id) }
+    }
+  }
+
+  piece
+}
+
+const digits = ascii_set("0123456789")
+
+fn parse_run(word: [u8]) -> List<BeatId>? {
+  number = word[..word.skip(0, digits)]
+  shot = footage.beats_of(try number.to_int())
+  if shot.is_empty() { return none }
+  if number.size == word.size { return shot }
+
+  (first_letter, last_letter) = word[number.size..].cut('-')
+  first = try find_letter(shot, first_letter)
+  some(ending) = last_letter else return [shot[first]]
+  last = try find_letter(shot, ending.strip_prefix(number) else ending)  // 3a-3c means 3a-c.
+  if first <= last { copy shot[first..last + 1] } else { none }
+}
+
+fn find_letter(shot: [BeatId], text: [u8]) -> Int? {
+  [letter] = text else return none
+  shot.find_where(id => footage.entries[id].letter == Char(letter))
+}
+
+// Whether `next` was filmed straight after `id`, so that there's no splice between them.
+pub fn continues(id: BeatId, next: BeatId) -> Bool {
+  next == id + 1 and footage.entries[id].shot == footage.entries[next].shot
+}
+
+pub fn format(ids: [BeatId]) -> Text {
+  var runs = List<Text>(), start = 0
+  for at, id in ids {
+    if ids.get(at + 1) is some(next) and continues(id, next) { continue }
+    label = footage.entries[ids[start]].label()
+    runs.push(if at == start { label } else { "{label}-{footage.entries[id].letter}" })
+    start = at + 1
+  }
+
+  runs.join(" ")
+}

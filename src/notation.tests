@@ -1,0 +1,20 @@
+import ./helpers { named, strip_of }
+
+test "shots, beats and runs" {
+  expect format(named("3").ids) == "3a-d"
+  expect format(named("3b 3c 10a-10b 4c-c 5a").ids) == "3b-c 10a-b 4c 5a"
+  expect format(named("3b 3a").ids) == "3b 3a"
+}
+
+test "what isn't footage is refused" {
+  word = each("0", "15", "3e", "3c-a", "3a-", "3-c", "3ab", "a", "3a-4b", "9".repeat(30), "3é")
+  expect parse([word]) fails :unknown(_)
+}
+
+expect parse([]) fails :nothing_named
+expect parse(["1", "1a"]) fails :repeated(0)
+
+test "a strip's name reads back as that strip" (first: BeatId, rest: List<BeatId>) {
+  piece = strip_of([first] + rest)
+  expect named(format(piece.ids)).ids == piece.ids
+}
