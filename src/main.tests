@@ -7,3 +7,15 @@ test "it explains itself, and takes no arguments" with scenarios {
     expect run_command("reel.txt").exit_code == 2
   })
 }
+
+test "it plays until quit, or the end of the input" with scenarios {
+  scenarios.run(main, autostart: false, () => {
+    quitting = run_command("", input: "order 3\r\n\nquit\nclear\n")
+    expect quitting.stdout.ends_with("Your cut (4 beats): 3a-d\n\nYou switch off the lamp.\n\n")
+    expect quitting.exit_code == 0
+
+    ending = run_command("", input: concat([[0xff, 0], "\nclear"]))
+    expect ending.stdout.ends_with("Your cut is empty.\n\n")
+    expect ending.exit_code == 0
+  })
+}

@@ -1,0 +1,49 @@
+// Works out what the player meant by a line.
+import ./notation
+import ./strip { Spot, Strip }
+
+pub type Edit = splice(Strip, Spot) | remove(Strip) | trim(Strip) | replace(Strip)
+pub type Command = change(Edit) | undo | show_bin | show_cut | help | quit | nothing | unknown
+
+// Splits a line into lower-case words, without punctuation or control characters.
+pub fn words_of(line: Str) -> List<Text> {
+  var plain = ""
+  for c in line.chars {
+    is_gap = c.is_unsafe_to_print() or c is ',' | '.' | ';' | ':' | '?' | '!' | '"' | '\'' | '’'
+    plain.push_char(if is_gap { ' ' } else { c.lower_ascii() })
+  }
+
+  plain.words().map(word => "{word}")
+}
+
+pub fn parse(line: Str) -> Command {
+  words = words_of(line)
+  match words {
+    [] => :nothing
+    ["bin" | "shots" | "takes"] => :show_bin
+    ["cut" | "list"] => :show_cut
+    ["add" | "move", ..] => :change(parse_splice(words[1..]))
+    ["drop" | "remove", ..] => :change(:remove(notation.parse(words[1..])))
+    ["trim", ..] => :change(:trim(notation.parse(words[1..])))
+    ["order", ..] => :change(:replace(notation.parse(words[1..])))
+    ["clear"] => :change(:replace(Strip()))
+    ["undo"] => :undo
+    ["help", ..] => :help
+    ["quit" | "exit"] => :quit
+    else => :unknown
+  }
+}
+
+fn parse_splice(words: [Text]) -> Edit {
+  at = words.find_where(word => word is "first" | "last" | "before" | "after") else words.size
+  piece = notation.parse(words[..at])
+  match words[at..] {
+    [] | ["last"] => :splice(piece, :last)
+    ["first"] => :splice(piece, :first)
+    ["before", ..] => :splice(piece, :before(notation.parse(words[at + 1..])))
+    ["after", ..] => :splice(piece, :after(notation.parse(words[at + 1..])))
+    else => fail notation.Mistake.unknown(words[at])
+  }
+}
+
+expect words_of(" Add 3A-c,\t4b\u{1b}?") == ["add", "3a-c", "4b"]

@@ -1,0 +1,97 @@
+// One sitting at the editing bench: takes a line, and returns the lines to print.
+import ./command { Command, Edit }
+import ./listing
+import ./notation
+import ./page { paragraph }
+import ./strip { Strip }
+
+const rough_cut = "1a 3a-b 1b 3c 4a-b 9b 6a"
+
+const help = """
+  Footage is named by shot (3), by beat (3b) or by a run of beats (3a-c).
+
+    bin                  list all the footage; * marks what's in your cut
+    cut                  list your cut
+    add 7b               splice footage in at the end
+    add 7b after 4a      ...or after, before, first, last (move does the same)
+    drop 9b              take footage out
+    trim 3b-c            keep only this much of shot 3
+    order 1b 3 4a-b      replace the whole cut (clear empties it)
+    undo                 take back an edit
+    quit                 go home
+  """
+
+pub type Session { cut: Strip, earlier_cuts: List<Strip> = [], pub readonly is_over: Bool = false }
+
+pub fn Session.new() -> Session {
+  cut = notation.parse(command.words_of(rough_cut)) catch _ { panic("the rough cut is misspelled") }
+  Session { cut }
+}
+
+pub fn Session.opening(self) -> List<Text> {
+  paragraph(
+    "SAVING THE LOVE SCENE\n\n\"Moonlight at Merrow\" opens on Friday. The cast has gone to "
+      + "Portugal, the set is firewood, and the only good take of the proposal has a microphone "
+      + "dangling in it. You are the editor. Your assistant has left you this."
+  )
+    + [""]
+    + listing.cut(@cut)
+    + ["", "Type help for the commands."]
+}
+
+pub fn Session.respond(edit self, line: Str) -> List<Text> {
+  meant = command.parse(line) catch mistake { return paragraph(mistake.message()) }
+  @obey(meant)
+}
+
+fn Session.obey(edit self, meant: Command) -> List<Text> {
+  match meant {
+    :change(change) => @apply(change)
+    :undo => @undo()
+    :show_bin => listing.bin(@cut)
+    :show_cut => listing.cut(@cut)
+    :help => help.lines().map(line => "{line}")
+    :nothing => []
+    :unknown => ["Type help for the commands."]
+    :quit => {
+      @is_over = true
+      ["You switch off the lamp."]
+    }
+  }
+}
+
+fn Session.apply(edit self, change: Edit) -> List<Text> {
+  cut = edited(@cut, change) catch _ { return paragraph(refusal(change)) }
+  if cut.ids == @cut.ids { return ["That leaves the cut as it was."] }
+  @earlier_cuts.push(@cut)
+  @load(cut)
+}
+
+fn Session.undo(edit self) -> List<Text> {
+  cut = @earlier_cuts.pop() else return ["There's nothing to undo."]
+  @load(cut)
+}
+
+fn Session.load(edit self, take cut: Strip) -> List<Text> {
+  @cut = cut
+  listing.summary(@cut)
+}
+
+fn edited(take cut: Strip, change: Edit) -> Strip {
+  match change {
+    :splice(piece, spot) => cut.splice(piece, spot)
+    :remove(piece) => cut.remove(piece)
+    :trim(piece) => cut.trim_to(piece)
+    :replace(piece) => cut = piece
+  }
+
+  cut
+}
+
+fn refusal(change: Edit) -> Str {
+  match change {
+    :splice(_, _) => "To splice before or after something, name other footage that's in your cut."
+    :trim(_) => "Not all of that is in your cut. A trim only shortens: use add to put beats back."
+    :remove(_) | :replace(_) => "That footage isn't in your cut."
+  }
+}
