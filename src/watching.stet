@@ -1,0 +1,95 @@
+// What the viewer makes of the beats as they go by. Her only input is what's on the screen.
+import ./film { Beat, Feeling, Line, Reply, Thing }
+
+pub data Asked { asker: Thing, line: Line }
+
+// An optional part is none if the film had nothing to fill it with.
+pub type Idea =
+  | appears(Thing)
+  | looks(Thing, Thing?)
+  | says(Thing, Line, Thing?)
+  | feels(Thing, Feeling, Thing?)
+  | answers(Thing, Reply, Asked?)
+
+// An idea, and the positions of the two beats that gave it to her. They're equal if one was enough.
+pub data Impression { idea: Idea, earlier: Size, later: Size }
+
+pub fn watch(screen: [Beat]) -> List<Impression> {
+  var impressions = List<Impression>()
+  for at in 0..screen.size {
+    for thing in Thing.all {
+      if screen[at].shows(thing) and not screen[..at].any(beat => beat.shows(thing)) {
+        impressions.push(alone(:appears(thing), at))
+      }
+    }
+
+    if read_action(screen, at) is some(impression) { impressions.push(impression) }
+  }
+
+  impressions
+}
+
+fn alone(idea: Idea, at: Size) -> Impression { Impression { idea, earlier: at, later: at } }
+
+fn read_action(screen: [Beat], at: Size) -> Impression? {
+  require at < screen.size
+
+  who = screen[at].subject
+  match try screen[at].action {
+    :look => {
+      later = next_sight(screen, at) else return alone(:looks(who, none), at)
+      Impression { idea: :looks(who, screen[later].focus()), earlier: at, later }
+    }
+    :say(line) => {
+      later = next_sight(screen, at) else return alone(:says(who, line, none), at)
+      Impression { idea: :says(who, line, screen[later].focus()), earlier: at, later }
+    }
+    :feel(feeling) => {
+      earlier = last_sight(screen, at) else return alone(:feels(who, feeling, none), at)
+      Impression { idea: :feels(who, feeling, screen[earlier].focus()), earlier, later: at }
+    }
+    :answer(reply) => {
+      earlier = last_question(screen, at) else return alone(:answers(who, reply, none), at)
+      Impression { idea: :answers(who, reply, question_in(screen[earlier])), earlier, later: at }
+    }
+  }
+}
+
+// Nobody looks at herself, so a look passes over any further beats of the same person.
+fn next_sight(screen: [Beat], at: Size) -> Size? {
+  require at < screen.size
+
+  for later in at + 1..screen.size {
+    if screen[later].focus() != screen[at].subject { return later }
+  }
+
+  none
+}
+
+fn last_sight(screen: [Beat], at: Size) -> Size? {
+  require at < screen.size
+
+  screen[..at].find_last_where(beat => beat.focus() != screen[at].subject)
+}
+
+fn last_question(screen: [Beat], at: Size) -> Size? {
+  require at < screen.size
+
+  screen[..at].find_last_where(
+    beat => beat.subject != screen[at].subject and question_in(beat) is not none
+  )
+}
+
+fn question_in(beat: Beat) -> Asked? {
+  some(:say(line)) = beat.action else return none
+  if line.is_question { Asked { asker: beat.subject, line } } else { none }
+}
+
+// Who the idea is about, and who or what is on the other end of it.
+pub fn Idea.parties(self) -> (Thing, Thing?) {
+  match self {
+    :appears(thing) => (thing, none)
+    :looks(who, other) | :says(who, _, other) | :feels(who, _, other) => (who, other)
+    :answers(who, _, asked) => (who, asked?.asker)
+  }
+}
