@@ -1,5 +1,5 @@
 // What the viewer makes of the beats as they go by. Her only input is what's on the screen.
-import ./film { Beat, Feeling, Line, Reply, Thing }
+import ./film { Beat, Feeling, Line, Prop, Reply, Thing }
 
 pub data Asked { asker: Thing, line: Line }
 
@@ -10,6 +10,8 @@ pub type Idea =
   | says(Thing, Line, Thing?)
   | feels(Thing, Feeling, Thing?)
   | answers(Thing, Reply, Asked?)
+  | holds(Thing, Prop)
+  | passes(from: Thing, Prop, to: Thing)
 
 // An idea, and the positions of the two beats that gave it to her. They're equal if one was enough.
 pub data Impression { idea: Idea, earlier: Size, later: Size }
@@ -23,6 +25,7 @@ pub fn watch(screen: [Beat]) -> List<Impression> {
       }
     }
 
+    if follow_prop(screen, at) is some(impression) { impressions.push(impression) }
     if read_action(screen, at) is some(impression) { impressions.push(impression) }
   }
 
@@ -30,6 +33,20 @@ pub fn watch(screen: [Beat]) -> List<Impression> {
 }
 
 fn alone(idea: Idea, at: Size) -> Impression { Impression { idea, earlier: at, later: at } }
+
+// A prop has changed hands if someone else had it when she last saw it held.
+fn follow_prop(screen: [Beat], at: Size) -> Impression? {
+  require at < screen.size
+
+  prop = try screen[at].prop
+  holder = screen[at].subject
+  if screen[..at].find_last_where(beat => beat.prop == prop) is some(earlier)
+      and screen[earlier].subject != holder {
+    return Impression { idea: :passes(screen[earlier].subject, prop, holder), earlier, later: at }
+  }
+
+  alone(:holds(holder, prop), at)
+}
 
 fn read_action(screen: [Beat], at: Size) -> Impression? {
   require at < screen.size
@@ -91,5 +108,7 @@ pub fn Idea.parties(self) -> (Thing, Thing?) {
     :appears(thing) => (thing, none)
     :looks(who, other) | :says(who, _, other) | :feels(who, _, other) => (who, other)
     :answers(who, _, asked) => (who, asked?.asker)
+    :holds(who, _) => (who, none)
+    :passes(giver, _, taker) => (giver, taker)
   }
 }

@@ -37,3 +37,31 @@ test "the beats that an impression cites are enough to cause it" (screen: List<B
     expect watch(excerpt).any(again => again.idea == seen.idea)
   }
 }
+
+fn handovers(cut: Str) -> List<Idea> { ideas(cut).filter(idea => idea is :passes(_, _, _)) }
+
+test "a prop changes hands only when both positions are in the cut" {
+  expect handovers("3a 11a 6a") == [:passes(:captain, :ring, :heroine)]
+  expect handovers("6a 3a") == [:passes(:heroine, :ring, :captain)]
+  expect handovers(each("3b 6a", "3a 6b", "13a 6a", "14a 6a", "6b-c")) == []
+}
+
+test "trimming the ring out of the butler's shot hides its detour" {
+  expect handovers("3a 9 6a")
+    == [:passes(:captain, :ring, :butler), :passes(:butler, :ring, :heroine)]
+  expect handovers("3a 9a 9c 6a") == [:passes(:captain, :ring, :heroine)]
+}
+
+test "she follows props as a continuity sheet would" (screen: List<Beat>) {
+  var holders = Map<Prop, Thing>(), expected = List<Idea>()
+  for beat in screen {
+    prop = beat.prop else continue
+    if holders.get(prop) is some(holder) and holder != beat.subject {
+      expected.push(:passes(holder, prop, beat.subject))
+    }
+
+    holders[prop] = beat.subject
+  }
+
+  expect watch(screen).map(seen => seen.idea).filter(idea => idea is :passes(_, _, _)) == expected
+}
