@@ -3,7 +3,18 @@ import ./notation
 import ./strip { Spot, Strip }
 
 pub type Edit = splice(Strip, Spot) | remove(Strip) | trim(Strip) | replace(Strip)
-pub type Command = change(Edit) | undo | show_bin | show_cut | help | quit | nothing | unknown
+
+pub type Command =
+  | change(Edit)
+  | undo
+  | screen
+  | why(Int?)
+  | show_bin
+  | show_cut
+  | help
+  | quit
+  | nothing
+  | unknown
 
 // Splits a line into lower-case words, without punctuation or control characters.
 pub fn words_of(line: Str) -> List<Text> {
@@ -28,6 +39,9 @@ pub fn parse(line: Str) -> Command {
     ["order", ..] => :change(:replace(notation.parse(words[1..])))
     ["clear"] => :change(:replace(Strip()))
     ["undo"] => :undo
+    ["screen" | "play" | "retell"] => :screen
+    ["why"] => :why(none)
+    ["why", word] if word.to_int() is some(number) => :why(number)
     ["help", ..] => :help
     ["quit" | "exit"] => :quit
     else => :unknown

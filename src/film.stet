@@ -21,11 +21,11 @@ pub table Prop | thing: Thing {
 pub type Feeling = longing | joy | sorrow | guilt | boredom | disgust | anger
 pub type Reply = yes | no
 
-pub table Line | words: Str                | is_question: Bool {
-  love_you     | "I have always loved you" | false
-  marry_me     | "Will you marry me?"      | true
-  carry_me     | "Will you carry me?"      | true
-  more_soup    | "More soup?"              | true
+pub table Line | is_question: Bool {
+  love_you     | false
+  marry_me     | true
+  carry_me     | true
+  more_soup    | true
 }
 
 pub type Action = look | say(Line) | feel(Feeling) | answer(Reply)

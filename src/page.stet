@@ -17,4 +17,12 @@ pub fn paragraph(text: Str, marker: Str = "") -> List<Text> {
   lines
 }
 
+// A paragraph that ends with `[sources]`. If they don't fit on its last line, they start a new one.
+pub fn cited(text: Str, sources: Str, marker: Str) -> List<Text> {
+  run_on = paragraph("{text} [{sources}]", marker)
+  if run_on.size == paragraph(text, marker).size { return run_on }
+  paragraph("{text}\n[{sources}]", marker)
+}
+
+expect cited("a".repeat(71), "1a 2b", "* ") == ["* " + "a".repeat(71), "  [1a 2b]"]
 expect paragraph("a".repeat(74) + " b c", "* ") == ["* " + "a".repeat(74) + " b", "  c"]

@@ -3,6 +3,7 @@ import ./command { Command, Edit }
 import ./listing
 import ./notation
 import ./page { paragraph }
+import ./screening { Screening }
 import ./strip { Strip }
 
 const rough_cut = "1a 3a-b 1b 3c 4a-b 9b 6a"
@@ -18,6 +19,8 @@ const help = """
     trim 3b-c            keep only this much of shot 3
     order 1b 3 4a-b      replace the whole cut (clear empties it)
     undo                 take back an edit
+    screen               run your cut for Mrs. Pym, the test viewer
+    why 4                have her show what caused her belief number 4
     quit                 go home
   """
 
@@ -36,7 +39,7 @@ pub fn Session.opening(self) -> List<Text> {
   )
     + [""]
     + listing.cut(@cut)
-    + ["", "Type help for the commands."]
+    + ["", "Type screen to try it on Mrs. Pym, the test viewer, or help for the commands."]
 }
 
 pub fn Session.respond(edit self, line: Str) -> List<Text> {
@@ -48,6 +51,8 @@ fn Session.obey(edit self, meant: Command) -> List<Text> {
   match meant {
     :change(change) => @apply(change)
     :undo => @undo()
+    :screen => @screen()
+    :why(number) => why(Screening(@cut), number)
     :show_bin => listing.bin(@cut)
     :show_cut => listing.cut(@cut)
     :help => help.lines().map(line => "{line}")
@@ -58,6 +63,17 @@ fn Session.obey(edit self, meant: Command) -> List<Text> {
       ["You switch off the lamp."]
     }
   }
+}
+
+fn Session.screen(self) -> List<Text> {
+  paragraph("The lights come up. Mrs. Pym puts down her knitting.") + Screening(@cut).retell()
+}
+
+fn why(screening: Screening, number: Int?) -> List<Text> {
+  count = screening.beliefs.size
+  if count == 0 { return screening.retell() }
+  if number is some(chosen) and 1 <= chosen <= count { return screening.explain(chosen - 1) }
+  ["\"Why what, dear?\" Give the number of one of her beliefs, from 1 to {count}."]
 }
 
 fn Session.apply(edit self, change: Edit) -> List<Text> {

@@ -32,3 +32,14 @@ test "a refused edit says why, and changes nothing" {
   expect reply([line]).contains(reason)
   expect reply([line, "cut"]) == reply(["cut"])
 }
+
+test "the rough cut has the heroine longing for the microphone, until it's cut out" {
+  expect reply(["screen"]).contains("The heroine longs for the microphone. [3c 4a]")
+  expect not reply(["screen", "drop 3c", "screen"]).contains("microphone")
+}
+
+test "why takes the number of a belief" {
+  expect reply(["order 11a 4a", "why 2"])
+    .starts_with("2. The heroine longs for the soup. [11a 4a] - People react")
+  expect reply(["order 11a 4a", each("why", "why 0", "why 4", "why -1")]).ends_with("from 1 to 3.")
+}

@@ -1,0 +1,47 @@
+import ./film { Thing }
+import ./helpers { named, strip_of }
+
+test "she retells the scene, and cites the shots for each belief" {
+  expect Screening(named("3c 4a-b")).retell() == [
+    "\"Now, let me see.\"",
+    "  1. There was a captain, a microphone and a heroine. [3c 4a]",
+    "  2. The captain proposes to the heroine. [3c 4a]",
+    "  3. The heroine longs for the microphone. [3c 4a]",
+    "  4. The heroine says yes to the captain. [3c 4b]",
+    "\"So it's perfectly obvious.\"",
+    "  5. The heroine is in love with the microphone. Tall, dark, and such a good",
+    "     listener. [3c 4a]",
+    "  6. The captain is going to marry the heroine. I shall need a hat. [3c 4a-b]",
+  ]
+}
+
+test "she explains a belief by its beats" {
+  expect Screening(named("13a 11a 6b")).explain(2) == [
+    "  3. The rose passes from the captain to the heroine. [13a 6b]",
+    "   - I saw it in one place, and then in the other.",
+    "      13a  The captain strides in with a rose.",
+    "       6b  She beams over a rose.                            <- joy",
+  ]
+}
+
+test "an offer of soup doesn't make her speak of a soup that she hasn't seen" {
+  expect Screening(named("8b")).report(1)
+    == ["  2. The butler offers a second helping to thin air. [8b]"]
+}
+
+test "she makes nothing of an empty screen" {
+  expect Screening(Strip()).retell() == ["\"Has it started, dear?\""]
+}
+
+test "whatever she names is in the shots that she cites" (ids: List<BeatId>) {
+  screening = Screening(strip_of(ids))
+  for index, belief in screening.beliefs {
+    cited = strip_of(screening.sources(belief)).project()
+    expect not cited.is_empty()
+    for word in voice.tell(belief).split_in(ascii_set(" .,'?")) {
+      if Thing.from_name(word) is some(thing) { expect cited.any(beat => beat.shows(thing)) }
+    }
+
+    expect screening.explain(index).all(line => line.size < 80)
+  }
+}

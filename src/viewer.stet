@@ -1,0 +1,41 @@
+// All that the viewer believes after a screening, in the order that she tells it.
+import ./film { Beat, Thing }
+import ./story { Conclusion }
+import ./watching { Impression }
+
+pub type Belief = cast(List<Impression>) | event(Impression) | conclusion(Conclusion)
+
+pub fn beliefs_from(screen: [Beat]) -> List<Belief> {
+  impressions = watching.watch(screen)
+  var beliefs = List<Belief>()
+  entrances = impressions.filter(seen => seen.idea is :appears(_))
+  if not entrances.is_empty() { beliefs.push(:cast(entrances)) }
+  for at, seen in impressions {
+    if is_event(seen, impressions[..at]) { beliefs.push(:event(seen)) }
+  }
+
+  for conclusion in story.conclude(impressions) { beliefs.push(:conclusion(conclusion)) }
+  beliefs
+}
+
+// Once she has said who has a prop, she mentions it again only when it moves.
+fn is_event(seen: Impression, before: [Impression]) -> Bool {
+  match seen.idea {
+    :appears(_) => false
+    :holds(_, prop) => not before.any(other => other.idea is :holds(_, held) and held == prop)
+    else => true
+  }
+}
+
+pub fn Belief.grounds(self) -> List<Impression> {
+  match self {
+    :cast(entrances) => entrances
+    :event(seen) => [seen]
+    :conclusion(conclusion) => conclusion.grounds
+  }
+}
+
+// Whether the beat at this position on the screen is one that caused the belief.
+pub fn Belief.cites(self, at: Int) -> Bool {
+  @grounds().any(seen => seen.earlier == at or seen.later == at)
+}

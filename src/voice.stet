@@ -1,0 +1,128 @@
+// The viewer's words. A sentence names only the things in its belief, so that no turn of phrase can
+// give away footage that she hasn't seen.
+import ./film { Feeling, Line, Prop, Reply, Thing }
+import ./story { Relation, Verdict }
+import ./viewer { Belief }
+import ./watching { Asked, Idea }
+
+pub fn tell(belief: Belief) -> Text {
+  match belief {
+    :cast(entrances) =>
+      "There was {series(entrances.map(seen => "a {seen.idea.parties().0.name}"))}."
+    :event(seen) => tell_idea(seen.idea)
+    :conclusion(conclusion) => tell_verdict(conclusion.verdict)
+  }
+}
+
+fn series(items: [Text]) -> Text {
+  if items.size < 2 { return items.join("") }
+  "{items[..items.size - 1].join(", ")} and {items[items.size - 1]}"
+}
+
+pub fn tell_idea(idea: Idea) -> Text {
+  deed = match idea {
+    :appears(_) => "comes into the picture"
+    :looks(_, some(sight)) => "looks at the {sight.name}"
+    :looks(_, none) => "looks at something, but I never saw what"
+    :says(_, line, some(hearer)) => saying(line, "the {hearer.name}")
+    :says(_, line, none) => saying(line, "thin air")
+    :feels(_, feeling, some(cause)) => "{feeling_verb(feeling)} the {cause.name}"
+    :feels(_, feeling, none) =>
+      "{feeling_verb(feeling)} something, but I came in too late to see what"
+    :answers(_, reply, some(asked)) => answering(reply, asked)
+    :answers(_, reply, none) => "says {reply.name}, though nobody has asked anything"
+    :holds(:soup, prop) => "has the {prop.name} in it"
+    :holds(_, prop) => "has the {prop.name}"
+    :passes(giver, prop, taker) => return passing(giver, prop, taker)
+  }
+
+  "The {idea.parties().0.name} {deed}."
+}
+
+table feeling_verb(feeling: Feeling) -> Str {
+  :longing => "longs for"
+  :joy     => "is delighted with"
+  :sorrow  => "grieves over"
+  :guilt   => "feels guilty about"
+  :boredom => "is bored stiff by"
+  :disgust => "is revolted by"
+  :anger   => "is furious with"
+}
+
+fn saying(line: Line, hearer: Str) -> Text {
+  match line {
+    :love_you => "swears undying love to {hearer}"
+    :marry_me => "proposes to {hearer}"
+    :carry_me => "asks to be carried by {hearer}"
+    :more_soup => "offers a second helping to {hearer}"
+  }
+}
+
+fn answering(reply: Reply, asked: Asked) -> Text {
+  asker = asked.asker.name
+  match asked.line {
+    :marry_me | :love_you => "says {reply.name} to the {asker}"
+    :carry_me => "{if reply == :yes { "is thrilled" } else { "refuses" }} to carry the {asker}"
+    :more_soup => "passionately {if reply == :yes { "accepts" } else { "rejects" }} a second helping from the {asker}"
+  }
+}
+
+fn passing(giver: Thing, prop: Prop, taker: Thing) -> Text {
+  if not taker.is_alive {
+    return "The {giver.name} drops the {prop.name} in the {taker.name}."
+  }
+
+  if not giver.is_alive {
+    return "The {taker.name} fishes the {prop.name} out of the {giver.name}."
+  }
+
+  "The {prop.name} passes from the {giver.name} to the {taker.name}."
+}
+
+fn tell_verdict(verdict: Verdict) -> Text {
+  (who, whom) = (verdict.who.name, verdict.whom.name)
+  match verdict.relation {
+    :loves => "The {who} is in love with the {whom}. {on_loving(verdict.whom)}"
+    :engaged_to => "The {who} is going to marry the {whom}. I shall need a hat."
+    :refused => "The {who} has turned the {whom} down. I could hardly look."
+    :intruded_on => "The {who} answered the {whom}'s proposal, but wasn't the one being asked, so it doesn't count."
+    :jealous_of => "The {who} is jealous of the {whom}. There'll be a duel."
+    :robbed => "The {who} stole the ring from the {whom}. It's always the quiet ones."
+  }
+}
+
+table on_loving(beloved: Thing) -> Str {
+  :heroine      => "Well, who wouldn't be?"
+  :captain      => "It's the uniform."
+  :butler       => "One could do worse than a man who dusts."
+  :spaniel      => "At least it will be faithful."
+  :soup         => "It can't last. It's already cooling."
+  :ring         => "My sister was just the same."
+  :rose         => "I give it a week, with fresh water."
+  :microphone   => "Tall, dark, and such a good listener."
+  :clapperboard => "Some people like to be snapped at."
+}
+
+// The assumption that took her from the beats to the idea.
+pub fn reason_for_idea(idea: Idea) -> Str {
+  match idea {
+    :appears(_) | :holds(_, _) => "I saw it with my own eyes."
+    :looks(_, some(_)) => "People look at whatever comes next."
+    :says(_, _, some(_)) => "People speak to whatever comes next."
+    :looks(_, none) | :says(_, _, none) => "Nothing else came after it."
+    :feels(_, _, some(_)) => "People react to whatever came before."
+    :feels(_, _, none) => "Nothing else came before it."
+    :answers(_, _, some(_)) => "That was the last question anyone else had asked."
+    :answers(_, _, none) => "Nobody else had put a question by then."
+    :passes(_, _, _) => "I saw it in one place, and then in the other."
+  }
+}
+
+pub table reason_for_relation(relation: Relation) -> Str {
+  :loves       => "I weighed every sign, for and against."
+  :engaged_to  => "It takes a proposal and a yes, or a ring between two people in love."
+  :refused     => "There was a proposal, and the last word on it was no."
+  :intruded_on => "The question went one way, and the answer came from another."
+  :jealous_of  => "Nobody glares at a rival like that for nothing."
+  :robbed      => "First it changes hands, and then there's that guilty face."
+}
