@@ -1,5 +1,6 @@
 // Works out what the player meant by a line.
 import ./notation
+import ./question { Question }
 import ./strip { Spot, Strip }
 
 pub type Edit = splice(Strip, Spot) | remove(Strip) | trim(Strip) | replace(Strip)
@@ -9,6 +10,7 @@ pub type Command =
   | undo
   | screen
   | why(Int?)
+  | ask(Question, wants_reasons: Bool)
   | show_bin
   | show_cut
   | help
@@ -44,7 +46,11 @@ pub fn parse(line: Str) -> Command {
     ["why", word] if word.to_int() is some(number) => :why(number)
     ["help", ..] => :help
     ["quit" | "exit"] => :quit
-    else => :unknown
+    else => if question.parse(words) is some(asked) {
+      :ask(asked, words.has("why"))
+    } else {
+      :unknown
+    }
   }
 }
 

@@ -3,6 +3,7 @@ import ./footage { BeatId }
 import ./listing
 import ./notation
 import ./page { paragraph }
+import ./question { Question }
 import ./story
 import ./strip { Strip }
 import ./viewer { Belief }
@@ -10,6 +11,9 @@ import ./voice
 import ./watching { Impression }
 
 pub type Screening { pub readonly cut: Strip, pub readonly beliefs: List<Belief> }
+
+// What she says first, if anything, and then the positions of the beliefs that she gives.
+pub data Answer { remark: Text?, beliefs: List<Size> }
 
 pub fn Screening.new(take cut: Strip) -> Screening {
   beliefs = viewer.beliefs_from(cut.project())
@@ -33,7 +37,7 @@ pub fn Screening.report(self, index: Size) -> List<Text> {
   page.cited(voice.tell(belief), notation.format(@sources(belief)), "{index + 1}. ".pad_start(5))
 }
 
-pub fn Screening.report_where(self, is_wanted: fn(Belief) -> Bool) -> List<Text> {
+fn Screening.report_where(self, is_wanted: fn(Belief) -> Bool) -> List<Text> {
   var lines = List<Text>()
   for index, belief in @beliefs {
     if is_wanted(belief) { lines += @report(index) }
@@ -54,6 +58,37 @@ pub fn Screening.retell(self) -> List<Text> {
 
   var lines: List<Text> = ["\"Now, let me see.\""]
   lines + events + ["{upshot}"] + conclusions
+}
+
+pub fn Screening.answer(self, asked: Question) -> Answer {
+  for thing in asked.named {
+    if not @beliefs.any(belief => belief.mentions(thing)) {
+      return Answer { remark: "What {thing.name}? I saw no {thing.name}.", beliefs: [] }
+    }
+  }
+
+  exact = @beliefs_on(asked)
+  if not exact.is_empty() { return Answer { remark: none, beliefs: exact } }
+
+  // If the heroine doesn't love the captain, the editor will want to know whom she does love.
+  near = @beliefs_on(Question { ..asked, whom: none, is_mutual: false })
+  Answer {
+    remark: if near.is_empty() {
+      "I saw nothing of the kind."
+    } else {
+      "I didn't see that, but I'll tell you what I did see."
+    },
+    beliefs: near,
+  }
+}
+
+fn Screening.beliefs_on(self, asked: Question) -> List<Size> {
+  var found = List<Size>()
+  for index, belief in @beliefs {
+    if asked.is_answered_by(belief) { found.push(index) }
+  }
+
+  found
 }
 
 pub fn Screening.explain(self, index: Size) -> List<Text> {

@@ -3,6 +3,7 @@ import ./command { Command, Edit }
 import ./listing
 import ./notation
 import ./page { paragraph }
+import ./question { Question }
 import ./screening { Screening }
 import ./strip { Strip }
 
@@ -22,9 +23,20 @@ const help = """
     screen               run your cut for Mrs. Pym, the test viewer
     why 4                have her show what caused her belief number 4
     quit                 go home
+
+  Or ask her about your cut, and follow up with why:
+
+    who loves whom?                  how does the heroine feel about the soup?
+    are they engaged?                what is the captain looking at?
+    who has the ring?                did you see a microphone?
   """
 
-pub type Session { cut: Strip, earlier_cuts: List<Strip> = [], pub readonly is_over: Bool = false }
+pub type Session {
+  cut: Strip,
+  earlier_cuts: List<Strip> = [],
+  last_question: Question? = none,  // What a bare "why" follows up.
+  pub readonly is_over: Bool = false,
+}
 
 pub fn Session.new() -> Session {
   cut = notation.parse(command.words_of(rough_cut)) catch _ { panic("the rough cut is misspelled") }
@@ -52,12 +64,13 @@ fn Session.obey(edit self, meant: Command) -> List<Text> {
     :change(change) => @apply(change)
     :undo => @undo()
     :screen => @screen()
-    :why(number) => why(Screening(@cut), number)
+    :why(number) => @why(number)
+    :ask(asked, wants_reasons) => @ask(asked, wants_reasons)
     :show_bin => listing.bin(@cut)
     :show_cut => listing.cut(@cut)
     :help => help.lines().map(line => "{line}")
     :nothing => []
-    :unknown => ["Type help for the commands."]
+    :unknown => ["\"I don't follow, dear.\" Type help for the commands, and some questions."]
     :quit => {
       @is_over = true
       ["You switch off the lamp."]
@@ -65,11 +78,28 @@ fn Session.obey(edit self, meant: Command) -> List<Text> {
   }
 }
 
-fn Session.screen(self) -> List<Text> {
+fn Session.screen(edit self) -> List<Text> {
+  @last_question = none
   paragraph("The lights come up. Mrs. Pym puts down her knitting.") + Screening(@cut).retell()
 }
 
-fn why(screening: Screening, number: Int?) -> List<Text> {
+// No screening is kept from one line to the next, so she can't remember an earlier cut.
+fn Session.ask(edit self, asked: Question, wants_reasons: Bool) -> List<Text> {
+  @last_question = asked
+  screening = Screening(@cut)
+  answer = screening.answer(asked)
+  var lines = List<Text>()
+  if answer.remark is some(remark) { lines.push("\"{remark}\"") }
+  for index in answer.beliefs {
+    lines += if wants_reasons { screening.explain(index) } else { screening.report(index) }
+  }
+
+  lines
+}
+
+fn Session.why(edit self, number: Int?) -> List<Text> {
+  if number is none and @last_question is some(asked) { return @ask(asked, true) }
+  screening = Screening(@cut)
   count = screening.beliefs.size
   if count == 0 { return screening.retell() }
   if number is some(chosen) and 1 <= chosen <= count { return screening.explain(chosen - 1) }

@@ -43,3 +43,10 @@ test "why takes the number of a belief" {
     .starts_with("2. The heroine longs for the soup. [11a 4a] - People react")
   expect reply(["order 11a 4a", each("why", "why 0", "why 4", "why -1")]).ends_with("from 1 to 3.")
 }
+
+test "a bare why follows up the last question, about the cut as it now stands" {
+  asked = "who does she love?"
+  expect reply([asked, "why?"]) == reply(["why does she love the microphone?"])
+  expect reply([asked, "why?"]).contains("People look at whatever comes next. 1b She lifts")
+  expect not reply([asked, "drop 3c", "why?"]).contains("microphone")
+}

@@ -39,3 +39,13 @@ pub fn Belief.grounds(self) -> List<Impression> {
 pub fn Belief.cites(self, at: Int) -> Bool {
   @grounds().any(seen => seen.earlier == at or seen.later == at)
 }
+
+pub fn Belief.mentions(self, thing: Thing) -> Bool {
+  match self {
+    :cast(entrances) => entrances.any(seen => seen.idea.mentions(thing))
+    :event(seen) => seen.idea.mentions(thing)
+    :conclusion(Conclusion { verdict, .. }) => verdict.who == thing
+      or verdict.whom == thing
+      or (verdict.relation == :robbed and thing == :ring)
+  }
+}

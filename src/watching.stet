@@ -112,3 +112,10 @@ pub fn Idea.parties(self) -> (Thing, Thing?) {
     :passes(giver, _, taker) => (giver, taker)
   }
 }
+
+pub fn Idea.mentions(self, thing: Thing) -> Bool {
+  (who, other) = @parties()
+  who == thing
+    or other == thing
+    or (self is :holds(_, prop) | :passes(_, prop, _) and prop.thing == thing)
+}

@@ -1,0 +1,115 @@
+// Understands a question by its key words, and picks out the beliefs that answer it.
+import ./film { Prop, Thing }
+import ./story { Verdict }
+import ./viewer { Belief }
+import ./watching { Idea }
+
+pub type Topic = love | feeling | looking | speech | marriage | jealousy | theft | props | anything
+
+// In "does the butler love the soup?", `who` is the butler and `whom` is the soup. `named` has
+// everything that the question mentions.
+pub data Question {
+  topic: Topic,
+  named: List<Thing>,
+  who: Thing? = none,
+  whom: Thing? = none,
+  is_mutual: Bool = false,  // As in "are she and the butler in love?"
+}
+
+table thing_called(word: Str) -> Thing? {
+  "heroine" or "she" or "her" or "woman" or "lady" or "girl" => :heroine
+  "captain" or "he" or "him" or "hero" or "suitor" => :captain
+  "butler" or "servant"                     => :butler
+  "spaniel" or "dog"                        => :spaniel
+  "soup" or "bowl"                          => :soup
+  "ring"                                    => :ring
+  "rose" or "flower"                        => :rose
+  "microphone" or "mic" or "mike" or "boom" => :microphone
+  "clapperboard" or "clapper" or "slate"    => :clapperboard
+  else                                      => none
+}
+
+table key_words(topic: Topic) -> Str {
+  :love     => "love loves loved loving adore adores fancy fancies"
+  :feeling  => "feel feels felt feeling feelings react reacts reacting like likes want wants long longs longing hate hates happy delighted smile smiling sad cry crying weep weeping grieve guilty bored revolted disgusted angry furious"
+  :looking  => "look looks looked looking glance glances stare stares staring"
+  :speech   => "say says said ask asks asked answer answers answered speak speaks offer offers"
+  :marriage => "marry marries married marrying marriage wedding engaged engagement propose proposes proposed proposal accept accepts accepted refuse refuses refused"
+  :jealousy => "jealous jealousy rival"
+  :theft    => "steal steals stole stolen thief theft rob robbed"
+  :props    => "has have had hold holds holding give gives gave got took where hands prop props"
+  :anything => "happen happens happened story scene"
+}
+
+pub fn parse(words: [Text]) -> Question? {
+  named = words.filter_map(word => thing_called(word))
+  (topic, at) = find_topic(words, named) else {
+    return if named.is_empty() { none } else { Question { topic: :anything, named } }
+  }
+
+  before = words[..at].filter_map(word => thing_called(word))
+  after = words[at..].filter_map(word => thing_called(word))
+  if before is [one, other] and after.is_empty() {
+    return Question { topic, named, who: one, whom: other, is_mutual: true }
+  }
+
+  var who: Thing? = before.last(), whom: Thing? = after.first()
+  if words[at..].has("by") and topic != :feeling { swap(edit who, edit whom) }  // As in "loved by".
+  Question { topic, named, who, whom }
+}
+
+// Returns the topic and the position of its key word. Earlier topics win, so that "does he look
+// angry?" is about a feeling.
+fn find_topic(words: [Text], named: [Thing]) -> (Topic, Size)? {
+  mentions_prop = Prop.all.any(prop => named.has(prop.thing))
+    or words.any(word => word is "hands" | "prop" | "props" | "holding")
+  for topic in Topic.all {
+    if topic == :props and not mentions_prop { continue }  // Its key words are too common.
+    if words.find_where(word => key_words(topic).words().has(word)) is some(at) {
+      return (topic, at)
+    }
+  }
+
+  none
+}
+
+pub fn Question.is_answered_by(self, belief: Belief) -> Bool {
+  if @topic == :anything { return @named.all(thing => belief.mentions(thing)) }
+  match belief {
+    :cast(_) => false
+    :event(seen) => @fits_idea(seen.idea)
+    :conclusion(conclusion) => @fits_verdict(conclusion.verdict)
+  }
+}
+
+fn Question.fits_idea(self, idea: Idea) -> Bool {
+  (who, whom) = idea.parties()
+  match (@topic, idea) {
+    (:feeling, :feels(_, _, _)) | (:looking, :looks(_, _)) => @runs(who, whom)
+    (:speech, :says(_, _, _) | :answers(_, _, _)) => @runs(who, whom)
+    (:marriage, :says(_, :marry_me, _)) => @joins(who, whom)
+    (:props, :holds(_, prop) | :passes(_, prop, _)) =>
+      @named.has(prop.thing) or @named.all(thing => idea.mentions(thing))
+    else => false
+  }
+}
+
+fn Question.fits_verdict(self, verdict: Verdict) -> Bool {
+  Verdict { who, relation, whom } = verdict
+  match relation {
+    :loves => @topic is :love | :feeling and @runs(who, whom)
+    :jealous_of => @topic is :jealousy | :feeling and @runs(who, whom)
+    :engaged_to | :refused | :intruded_on => @topic == :marriage and @joins(who, whom)
+    :robbed => @topic == :theft or (@topic == :props and @named.has(:ring))
+  }
+}
+
+// Whether the question could be about something that goes from `from` to `to`.
+fn Question.runs(self, from: Thing?, to: Thing?) -> Bool {
+  if @is_mutual and @who == to and @whom == from { return true }
+  (@who is none or @who == from) and (@whom is none or @whom == to)
+}
+
+fn Question.joins(self, one: Thing?, other: Thing?) -> Bool {
+  @runs(one, other) or @runs(other, one)
+}

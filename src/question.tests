@@ -1,0 +1,56 @@
+import ./command
+import ./helpers { named }
+import ./screening { Screening }
+import ./voice
+
+// Her remark, and then the first sentence of each belief that she gives.
+fn answer(text: Str, cut: Str = "3a-b 1b 3c 4a-b 9b-c 6a") -> List<Text> {
+  screened = Screening(named(cut))
+  given = screened.answer(parse(command.words_of(text)) else panic("not a question"))
+  var sentences = List<Text>()
+  if given.remark is some(remark) { sentences.push(remark) }
+  for index in given.beliefs {
+    sentences.push(voice.tell(screened.beliefs[index]).cut('.').0)
+  }
+
+  sentences
+}
+
+test "word order says which way love runs" {
+  hers = "The heroine is in love with the microphone"
+  his = "The captain is in love with the heroine"
+  expect answer(each("Who loves whom?", "is anyone in love")) == [hers, his]
+  expect answer(
+    each("Who does the heroine love?", "who's she in love with", "does she love the mic")
+  ) == [hers]
+  expect answer(
+    each("Who loves the heroine?", "who is loved by the captain", "are she and the captain in love")
+  ) == [his]
+  expect answer("Does she love him?")
+    == ["I didn't see that, but I'll tell you what I did see.", hers]
+  expect answer("Does the butler love her?") == ["I saw nothing of the kind."]
+}
+
+test "each topic has its own beliefs" {
+  expect answer("What is she looking at?") == ["The heroine looks at the microphone"]
+  expect answer("Does the butler look guilty?") == ["The butler feels guilty about the heroine"]
+  expect answer("What did she say?") == ["The heroine says yes to the captain"]
+  expect answer("Who stole the ring?") == ["The butler stole the ring from the captain"]
+  expect answer("Who is jealous?", "3b 1a 10a 2d") == ["The captain is jealous of the butler"]
+  expect answer(each("Are they engaged?", "Will she marry him?"))
+    == ["The captain proposes to the heroine", "The captain is going to marry the heroine"]
+  expect answer(each("Who has the ring?", "Where's the ring?"), "13a 3a 6a")
+    == ["The captain has the ring", "The ring passes from the captain to the heroine"]
+  expect answer("Tell me about the soup", "1b 11a 8c 7b") == [
+    "There was a heroine, a soup, a butler and a captain",
+    "The heroine looks at the soup",
+    "The butler is furious with the soup",
+  ]
+}
+
+test "a leading question gets nothing from footage that was cut" {
+  expect answer("Does she love the dog?") == ["What spaniel? I saw no spaniel."]
+  expect answer("Did he give her the ring?", "3b 6a") == ["The heroine has the ring"]
+}
+
+expect parse(["nice", "weather"]) is none
