@@ -8,7 +8,7 @@ import ./story
 import ./strip { Strip }
 import ./viewer { Belief }
 import ./voice
-import ./watching { Impression }
+import ./watching { Idea, Impression }
 
 pub type Screening { pub readonly cut: Strip, pub readonly beliefs: List<Belief> }
 
@@ -18,6 +18,18 @@ pub data Answer { remark: Text?, beliefs: List<Size> }
 pub fn Screening.new(take cut: Strip) -> Screening {
   beliefs = viewer.beliefs_from(cut.project())
   Screening { cut, beliefs }
+}
+
+pub fn Screening.ideas(self) -> List<Idea> {
+  @beliefs.filter_map(belief => if belief is :event(seen) { some(seen.idea) } else { none })
+}
+
+pub fn Screening.verdicts(self) -> List<story.Verdict> {
+  @beliefs.filter_map(belief => if belief is :conclusion(found) {
+    some(found.verdict)
+  } else {
+    none
+  })
 }
 
 fn Screening.sources(self, belief: Belief) -> List<BeatId> {

@@ -1,0 +1,25 @@
+import ./helpers { named, solutions }
+
+fn unmet(job: Size, cut: Str) -> List<Need> {
+  all[job].needs.filter(need => not need.is_met_by(Screening(named(cut))))
+}
+
+test "every job can be done, and no cut here does another's job" {
+  expect solutions.size == all.size
+  for index, job in all {
+    expect not job.is_done_by(Screening(helpers.strip_of([])))
+    for other, cut in solutions {
+      expect job.is_done_by(Screening(named(cut))) == (index == other)
+    }
+  }
+}
+
+test "a near miss fails just the need that it misses" {
+  expect unmet(0, "3a-b 1b 3c 2b 4a-b 6a") == [:equipment_ignored]
+  expect unmet(0, "3a-b 4a 6a") == [:proposal]
+  expect unmet(0, "3a-b 1a 3c 2b 4a-b 9b 6a") == [:travels(:ring, [:captain, :heroine])]
+  expect unmet(0, "3b 1a 3c 2b 4a-b 6a") == [:travels(:ring, [:captain, :heroine])]
+  expect unmet(0, "3a-b 1a 3c 2b 4a-b 6a 11a 7b") == [:loves_only(:captain, :heroine)]
+  expect unmet(1, each("3a-b 4a 6a", "1a 7b 3a 4a-b 6a")) == [:silence]
+  expect unmet(5, "8a 3b 1a 3c 4a 5a 14b 2d") == [:at_most(7)]
+}
