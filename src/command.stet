@@ -11,6 +11,9 @@ pub type Command =
   | screen
   | why(Int?)
   | ask(Question, wants_reasons: Bool)
+  | job(Int?)
+  | show_jobs
+  | hint
   | show_bin
   | show_cut
   | help
@@ -44,6 +47,10 @@ pub fn parse(line: Str) -> Command {
     ["screen" | "play" | "retell"] => :screen
     ["why"] => :why(none)
     ["why", word] if word.to_int() is some(number) => :why(number)
+    ["job"] => :job(none)
+    ["job", word] if word.to_int() is some(number) => :job(number)
+    ["job" | "jobs", ..] => :show_jobs
+    ["hint"] => :hint
     ["help", ..] => :help
     ["quit" | "exit"] => :quit
     else => if question.parse(words) is some(asked) {

@@ -1,5 +1,6 @@
 // One sitting at the editing bench: takes a line, and returns the lines to print.
 import ./command { Command, Edit }
+import ./desk { Desk }
 import ./listing
 import ./notation
 import ./page { paragraph }
@@ -22,6 +23,8 @@ const help = """
     undo                 take back an edit
     screen               run your cut for Mrs. Pym, the test viewer
     why 4                have her show what caused her belief number 4
+    job, jobs, job 3     reread your job, list them all, or take up another
+    hint                 ask the projectionist
     quit                 go home
 
   Or ask her about your cut, and follow up with why:
@@ -34,6 +37,7 @@ const help = """
 pub type Session {
   cut: Strip,
   earlier_cuts: List<Strip> = [],
+  desk: Desk = Desk(),
   last_question: Question? = none,  // What a bare "why" follows up.
   pub readonly is_over: Bool = false,
 }
@@ -51,6 +55,8 @@ pub fn Session.opening(self) -> List<Text> {
   )
     + [""]
     + listing.cut(@cut)
+    + [""]
+    + @desk.memo()
     + ["", "Type screen to try it on Mrs. Pym, the test viewer, or help for the commands."]
 }
 
@@ -66,6 +72,10 @@ fn Session.obey(edit self, meant: Command) -> List<Text> {
     :screen => @screen()
     :why(number) => @why(number)
     :ask(asked, wants_reasons) => @ask(asked, wants_reasons)
+    :job(none) => @desk.memo()
+    :job(some(number)) => @desk.take_up(number)
+    :show_jobs => @desk.list()
+    :hint => @desk.hint()
     :show_bin => listing.bin(@cut)
     :show_cut => listing.cut(@cut)
     :help => help.lines().map(line => "{line}")
@@ -80,7 +90,11 @@ fn Session.obey(edit self, meant: Command) -> List<Text> {
 
 fn Session.screen(edit self) -> List<Text> {
   @last_question = none
-  paragraph("The lights come up. Mrs. Pym puts down her knitting.") + Screening(@cut).retell()
+  screening = Screening(@cut)
+  paragraph("The lights come up. Mrs. Pym puts down her knitting.")
+    + screening.retell()
+    + [""]
+    + @desk.review(screening)
 }
 
 // No screening is kept from one line to the next, so she can't remember an earlier cut.

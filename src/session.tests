@@ -1,3 +1,5 @@
+import ./helpers { solutions }
+
 // Types each line into a new game, and returns the last reply on one line.
 fn reply(lines: [Str]) -> Text {
   var game = Session(), last = List<Text>()
@@ -49,4 +51,38 @@ test "a bare why follows up the last question, about the cut as it now stands" {
   expect reply([asked, "why?"]) == reply(["why does she love the microphone?"])
   expect reply([asked, "why?"]).contains("People look at whatever comes next. 1b She lifts")
   expect not reply([asked, "drop 3c", "why?"]).contains("microphone")
+}
+
+test "a job is done by screening it, and brings up the first one left" {
+  lines: List<Str> = ["job 4", "order 3b 11a 4a 11b 10a"]
+  expect not reply(lines + ["jobs"]).contains("[x]")
+  expect reply(lines + ["hint"]).contains("two beats of soup")
+  expect reply(lines + ["screen"]).contains("You are paid in oxtail. JOB 1 OF 6")
+  expect reply(lines + ["screen", "jobs"]).contains("[x] job 4")
+  expect not reply(lines + ["screen", "job 4", "screen"]).contains("PRINT IT")
+  expect reply([each("job 0", "job 7")]) == "The jobs run from 1 to 6."
+}
+
+test "the game ends when the last job is done" {
+  var game = Session()
+  for index, cut in solutions {
+    expect not game.respond("screen").any(line => line.starts_with("PRINT IT"))
+    _ = game.respond("order {cut}")
+    lines = game.respond("screen")
+    expect lines.any(line => line.starts_with("PRINT IT"))
+    expect lines.any(line => line.starts_with("THE END")) == (index == solutions.size - 1)
+  }
+}
+
+type Verb = add | drop | trim | order | clear | undo | screen | why | job | who
+const vocabulary = "1 3 3c 3a-b 4 4a 9b 11 0 before after first she loves him ring has"
+
+test "any mix of commands gets a reply" (lines: List<(Verb, List<u8>)>, noise: Text) {
+  words = vocabulary.words().list()
+  var game = Session()
+  _ = game.respond(noise)
+  for (verb, picks) in lines {
+    rest = picks.map(pick => words[Int(pick) % words.size]).join(" ")
+    expect not game.respond("{verb.name} {rest}").is_empty()
+  }
 }

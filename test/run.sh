@@ -2,5 +2,29 @@
 # Runs the built program, $PROGRAM, in an empty folder.
 set -eu
 
-echo bin | "$PROGRAM" > out
-grep -qF 'A microphone sinks in. "Will you marry me?"' out
+expect_text() {
+  grep -qF -- "$1" out || { echo "expected '$1', but got: $(tail -n 40 out)"; exit 1; }
+}
+
+# Saves the love scene, starting from the rough cut.
+"$PROGRAM" > out <<'LINES'
+bin
+who does the heroine love?
+add 2b after 3c
+drop 1b 9b
+move 1a before 3c
+screen
+quit
+LINES
+expect_text 'The microphone comes to rest on his hair.'
+expect_text 'The heroine is in love with the microphone.'
+expect_text 'PRINT IT! The director weeps'
+
+# The longest cut there is, with every belief explained.
+{ echo order $(seq 14); echo screen; seq 80 | sed 's/^/why /'; } | "$PROGRAM" > out
+expect_text 'Your cut (39 beats)'
+expect_text '"Why what, dear?"'
+
+# A question of a megabyte.
+{ yes 'well well' | head -n 100000 | tr '\n' ' '; echo 'who has the ring'; } | "$PROGRAM" > out
+expect_text 'The ring passes from the captain to the butler. [3a 9b]'
