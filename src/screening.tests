@@ -29,6 +29,11 @@ test "an offer of soup doesn't make her speak of a soup that she hasn't seen" {
     == ["  2. The butler offers a second helping to thin air. [8b]"]
 }
 
+test "love doesn't cite a shot that had no bearing on it" {
+  // The ring passes from him to her in 3a and 6a, which is no sign of love in itself.
+  expect Screening(named("3a 11a 3b 1a 6a")).retell().last()?.ends_with("[3b 1a]") == true
+}
+
 test "she makes nothing of an empty screen" {
   expect Screening(Strip()).retell() == ["\"Has it started, dear?\""]
 }

@@ -68,7 +68,8 @@ fn grounds_for(verdict: Verdict, seen: [Impression]) -> List<Impression>? {
 
 // The grounds include whatever counted against it, since she weighed that too.
 fn love(seen: [Impression], lover: Thing, beloved: Thing) -> List<Impression>? {
-  signs = seen.filter(sign => sign.idea.parties() == (lover, some(beloved)))
+  signs =
+    seen.filter(sign => sign.idea.parties() == (lover, some(beloved)) and warmth(sign.idea) != 0)
   if signs.sum(sign => warmth(sign.idea)) >= warmth_of_love { signs } else { none }
 }
 
