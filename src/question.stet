@@ -4,7 +4,7 @@ import ./story { Verdict }
 import ./viewer { Belief }
 import ./watching { Idea }
 
-pub type Topic = love | feeling | looking | speech | marriage | jealousy | theft | props | anything
+pub type Topic = jealousy | theft | marriage | love | feeling | looking | speech | props | anything
 
 // In "does the butler love the soup?", `who` is the butler and `whom` is the soup. `named` has
 // everything that the question mentions.
@@ -29,31 +29,48 @@ table thing_called(word: Str) -> Thing? {
   else                                      => none
 }
 
-table key_words(topic: Topic) -> Str {
-  :love     => "love loves loved loving adore adores fancy fancies"
-  :feeling  => "feel feels felt feeling feelings react reacts reacting like likes want wants long longs longing hate hates happy delighted smile smiling sad cry crying weep weeping grieve guilty bored revolted disgusted angry furious"
-  :looking  => "look looks looked looking glance glances stare stares staring"
-  :speech   => "say says said ask asks asked answer answers answered speak speaks offer offers"
-  :marriage => "marry marries married marrying marriage wedding engaged engagement propose proposes proposed proposal accept accepts accepted refuse refuses refused"
-  :jealousy => "jealous jealousy rival"
-  :theft    => "steal steals stole stolen thief theft rob robbed"
-  :props    => "has have had hold holds holding give gives gave got took where hands prop props"
-  :anything => "happen happens happened story scene"
+fn key_words(topic: Topic) -> Text {
+  match topic {
+    :jealousy => "jealous jealousy rival"
+    :theft => "steal steals stole stolen thief theft rob robbed"
+    :marriage => "marry marries married marrying marriage wedding engaged engagement propose "
+      + "proposes proposed proposal"
+    :love => "love loves loved loving adore adores fancy fancies"
+    :feeling => "feel feels felt feeling feelings react reacts reacting like likes want wants long "
+      + "longs longing hate hates happy delighted smile smiling sad cry crying weep weeping "
+      + "grieve guilty bored revolted disgusted angry furious"
+    :looking => "look looks looked looking glance glances stare stares staring"
+    :speech => "say says said ask asks asked answer answers answered speak speaks offer offers "
+      + "accept accepts accepted refuse refuses refused"
+    :props => "has have had hold holds holding give gives gave got took where hands prop props"
+    :anything => "happen happens happened story scene think see"
+  }
+}
+
+fn things_in(words: [Text]) -> List<Thing> {
+  var things = List<Thing>()
+  for at, word in words {
+    is_possessive =
+      word == "her" and words.get(at + 1) is some(next) and thing_called(next) is not none
+    if not is_possessive and thing_called(word) is some(thing) { things.push(thing) }
+  }
+
+  things
 }
 
 pub fn parse(words: [Text]) -> Question? {
-  named = words.filter_map(word => thing_called(word))
+  named = things_in(words)
   (topic, at) = find_topic(words, named) else {
     return if named.is_empty() { none } else { Question { topic: :anything, named } }
   }
 
-  before = words[..at].filter_map(word => thing_called(word))
-  after = words[at..].filter_map(word => thing_called(word))
-  if before is [one, other] and after.is_empty() {
+  (before, after) = (things_in(words[..at]), things_in(words[at..]))
+  if before is [one, other] and words[..at].has("and") {
     return Question { topic, named, who: one, whom: other, is_mutual: true }
   }
 
   var who: Thing? = before.last(), whom: Thing? = after.first()
+  if words[at..].has("or") { whom = none }  // She answers "this or that?" as she would "which?"
   if words[at..].has("by") and topic != :feeling { swap(edit who, edit whom) }  // As in "loved by".
   Question { topic, named, who, whom }
 }
@@ -65,9 +82,8 @@ fn find_topic(words: [Text], named: [Thing]) -> (Topic, Size)? {
     or words.any(word => word is "hands" | "prop" | "props" | "holding")
   for topic in Topic.all {
     if topic == :props and not mentions_prop { continue }  // Its key words are too common.
-    if words.find_where(word => key_words(topic).words().has(word)) is some(at) {
-      return (topic, at)
-    }
+    keys = key_words(topic)
+    if words.find_where(word => keys.words().has(word)) is some(at) { return (topic, at) }
   }
 
   none

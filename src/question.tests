@@ -48,9 +48,22 @@ test "each topic has its own beliefs" {
   ]
 }
 
+test "a roundabout question gets the same answer as a plain one" {
+  (roundabout, plain) = each(
+    ("Does she love her microphone?", "Does she love the microphone?"),
+    ("Does she love him or the microphone?", "Who does she love?"),
+    ("Does the butler know who she loves?", "Who does she love?"),
+    ("Does she want to marry him?", "Are they engaged?"),
+    ("Did he ask her to marry him?", "Are they engaged?"),
+    ("What did you think?", "What happened?"),
+  )
+  expect answer(roundabout) == answer(plain)
+}
+
 test "a leading question gets nothing from footage that was cut" {
   expect answer("Does she love the dog?") == ["What spaniel? I saw no spaniel."]
-  expect answer("Did he give her the ring?", "3b 6a") == ["The heroine has the ring"]
+  expect answer("Did he give her the ring?", "3b 6a")
+    == ["I never saw it change hands.", "The heroine has the ring"]
 }
 
 expect parse(["nice", "weather"]) is none

@@ -80,6 +80,13 @@ pub fn Screening.answer(self, asked: Question) -> Answer {
   }
 
   exact = @beliefs_on(asked)
+  if asked.topic == :props
+      and not exact.any(
+        index => @beliefs[index] is :event(Impression { idea: :passes(_, _, _), .. })
+      ) {
+    return Answer { remark: "I never saw it change hands.", beliefs: exact }
+  }
+
   if not exact.is_empty() { return Answer { remark: none, beliefs: exact } }
 
   // If the heroine doesn't love the captain, the editor will want to know whom she does love.
