@@ -15,6 +15,7 @@ pub type Command =
   | show_jobs
   | hint
   | show_bin
+  | show(Strip)
   | show_cut
   | help
   | quit
@@ -37,16 +38,17 @@ pub fn parse(line: Str) -> Command {
   match words {
     [] => :nothing
     ["bin" | "shots" | "takes"] => :show_bin
-    ["cut" | "list"] => :show_cut
+    ["bin" | "show", _, ..] => :show(notation.parse(words[1..]))
+    ["cut" | "list" | "show"] => :show_cut
     ["add" | "move", ..] => :change(parse_splice(words[1..]))
-    ["drop" | "remove", ..] => :change(:remove(notation.parse(words[1..])))
+    ["drop" | "remove" | "cut", ..] => :change(:remove(notation.parse(words[1..])))
     ["trim", ..] => :change(:trim(notation.parse(words[1..])))
     ["order", ..] => :change(:replace(notation.parse(words[1..])))
     ["clear"] => :change(:replace(Strip()))
     ["undo"] => :undo
     ["screen" | "play" | "retell"] => :screen
     ["why"] => :why(none)
-    ["why", word] if word.to_int() is some(number) => :why(number)
+    ["why", word, ..] if word.to_int() is some(number) => :why(number)
     ["job"] => :job(none)
     ["job", word] if word.to_int() is some(number) => :job(number)
     ["job" | "jobs", ..] => :show_jobs

@@ -7,7 +7,8 @@ pub type Mistake = nothing_named | unknown(Text) | repeated(BeatId)
 pub fn Mistake.message(self) -> Text {
   match self {
     :nothing_named => "Which footage? Name a shot (3), a beat (3b) or a run of beats (3a-c)."
-    :unknown(word) => "There's no footage called \"{word}\". Type bin to see what there is."
+    :unknown(word) =>
+      "There's no footage called \"{word}\". Names look like 3, 3b or 3a-c: see bin."
     :repeated(id) => "There's only one print of {footage.entries[id].label()}."
   }
 }

@@ -14,6 +14,7 @@ const help = """
   Footage is named by shot (3), by beat (3b) or by a run of beats (3a-c).
 
     bin                  list all the footage; * marks what's in your cut
+    bin 3 4              list just those shots
     cut                  list your cut
     add 7b               splice footage in at the end
     add 7b after 4a      ...or after, before, first, last (move does the same)
@@ -51,13 +52,15 @@ pub fn Session.opening(self) -> List<Text> {
   paragraph(
     "SAVING THE LOVE SCENE\n\n\"Moonlight at Merrow\" opens on Friday. The cast has gone to "
       + "Portugal, the set is firewood, and the only good take of the proposal has a microphone "
-      + "dangling in it. You are the editor. Your assistant has left you this."
+      + "dangling in it. You are the editor.\n\nMrs. Pym, the test viewer, hasn't read the "
+      + "script. She assumes that people look at and speak to whatever comes next (->), and react "
+      + "to whatever came before (<-)."
   )
     + [""]
     + listing.cut(@cut)
     + [""]
     + @desk.memo()
-    + ["", "Type screen to try it on Mrs. Pym, the test viewer, or help for the commands."]
+    + ["", "Type screen to try it on her, bin for more footage, or help for the commands."]
 }
 
 pub fn Session.respond(edit self, line: Str) -> List<Text> {
@@ -77,6 +80,7 @@ fn Session.obey(edit self, meant: Command) -> List<Text> {
     :show_jobs => @desk.list()
     :hint => @desk.hint()
     :show_bin => listing.bin(@cut)
+    :show(piece) => piece.ids.map(id => listing.beat_line(id))
     :show_cut => listing.cut(@cut)
     :help => help.lines().map(line => "{line}")
     :nothing => []

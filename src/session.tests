@@ -15,6 +15,12 @@ test "each edit reports the new cut" {
   expect reply(["clear", "cut"]) == "Your cut is empty."
 }
 
+test "cut and bin take footage too" {
+  expect reply(["order 3", "cut 3c"]) == "Your cut (3 beats): 3a-b 3d"
+  expect reply(["bin 2a 14a"])
+    == "2a A clapperboard snaps shut. 14a The ring glitters on black velvet."
+}
+
 test "undo skips the edits that did nothing" {
   expect reply(["order 1", "drop 1a", "drop 1a", "add 1c", "undo"]) == "Your cut (3 beats): 1a-c"
   expect reply(["clear", "undo", "undo"]) == "There's nothing to undo."

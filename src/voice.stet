@@ -82,7 +82,7 @@ fn passing(giver: Thing, prop: Prop, taker: Thing) -> Text {
 fn tell_verdict(verdict: Verdict) -> Text {
   (who, whom) = (verdict.who.name, verdict.whom.name)
   match verdict.relation {
-    :loves => "The {who} is in love with the {whom}. {on_loving(verdict.whom)}"
+    :loves => "The {who} is in love with the {whom}. {on_loving(verdict.who, verdict.whom)}"
     :engaged_to => "The {who} is going to marry the {whom}. I shall need a hat."
     :refused => "The {who} has turned the {whom} down. I could hardly look."
     :intruded_on => "The {who} answered the {whom}'s proposal, but wasn't the one being asked, so it doesn't count."
@@ -91,16 +91,22 @@ fn tell_verdict(verdict: Verdict) -> Text {
   }
 }
 
-table on_loving(beloved: Thing) -> Str {
-  :heroine      => "Well, who wouldn't be?"
-  :captain      => "It's the uniform."
-  :butler       => "One could do worse than a man who dusts."
-  :spaniel      => "At least it will be faithful."
-  :soup         => "It can't last. It's already cooling."
-  :ring         => "My sister was just the same."
-  :rose         => "I give it a week, with fresh water."
-  :microphone   => "Tall, dark, and such a good listener."
-  :clapperboard => "Some people like to be snapped at."
+table on_loving(lover: Thing, beloved: Thing) -> Str {
+  :spaniel | _             => "Mind you, they love anything."
+  :butler  | :heroine      => "All those years of handing her things."
+  _        | :heroine      => "Well, who wouldn't be?"
+  :butler  | :captain      => "I thought that was very modern."
+  _        | :captain      => "It's the uniform."
+  _        | :butler       => "One could do worse than a man who dusts."
+  _        | :spaniel      => "At least it will be faithful."
+  :captain | :soup         => "Men do like something warm that doesn't answer back."
+  :butler  | :soup         => "And he has to serve it to other people, poor man."
+  _        | :soup         => "It can't last. It's already cooling."
+  _        | :ring         => "My sister was just the same."
+  _        | :rose         => "I give it a week, with fresh water."
+  :heroine | :microphone   => "Tall, dark, and such a good listener."
+  _        | :microphone   => "It hangs on his every word."
+  _        | :clapperboard => "Some people like to be snapped at."
 }
 
 // The assumption that took her from the beats to the idea.
