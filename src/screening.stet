@@ -16,6 +16,9 @@ pub type Screening { pub readonly cut: Strip, pub readonly beliefs: List<Belief>
 pub data Answer { remark: Text?, beliefs: List<Size> }
 
 pub fn Screening.new(take cut: Strip) -> Screening {
+  claim result.cut == old cut
+  claim every belief in result.beliefs { viewer.is_founded(belief, result.cut.project()) }
+
   beliefs = viewer.beliefs_from(cut.project())
   Screening { cut, beliefs }
 }

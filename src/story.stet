@@ -38,7 +38,23 @@ pub fn warmth(idea: Idea) -> Int {
   }
 }
 
+// Whether there are some grounds, and she really had each of those impressions.
+pub spec fn rests_on(grounds: [Impression], seen: [Impression]) -> Bool {
+  grounds.size > 0 and every sign in grounds { seen.has(sign) }
+}
+
+// Whether one of the grounds links the verdict's two parties, so that neither comes from nowhere.
+pub spec fn links(grounds: [Impression], verdict: Verdict) -> Bool {
+  any sign in grounds {
+    sign.idea.parties() == (verdict.who, some(verdict.whom))
+      or sign.idea.parties() == (verdict.whom, some(verdict.who))
+  }
+}
+
 pub fn conclude(impressions: [Impression]) -> List<Conclusion> {
+  claim every conclusion in result { rests_on(conclusion.grounds, impressions) }
+  claim every conclusion in result { links(conclusion.grounds, conclusion.verdict) }
+
   var conclusions = List<Conclusion>()
   for relation in Relation.all {
     for who in Thing.all {
@@ -55,6 +71,8 @@ pub fn conclude(impressions: [Impression]) -> List<Conclusion> {
 
 // The impressions that lead her to a verdict, or none if she doesn't reach it.
 fn grounds_for(verdict: Verdict, seen: [Impression]) -> List<Impression>? {
+  claim if result is some(grounds) { rests_on(grounds, seen) and links(grounds, verdict) }
+
   Verdict { who, relation, whom } = verdict
   match relation {
     :loves => love(seen, who, whom)

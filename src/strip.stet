@@ -58,4 +58,9 @@ fn Strip.has_shot_of(self, id: BeatId) -> Bool {
 }
 
 // What appears on the screen when the strip is run.
-pub fn Strip.project(self) -> List<Beat> { @ids.map(id => footage.entries[id].beat) }
+pub fn Strip.project(self) -> List<Beat> {
+  claim result.size == @ids.size
+  claim every at, id in @ids { result[at] == footage.entries[id].beat }
+
+  @ids.map(id => footage.entries[id].beat)
+}

@@ -1,11 +1,36 @@
 // All that the viewer believes after a screening, in the order that she tells it.
+import ./evidence { justifies }
 import ./film { Beat, Thing }
 import ./story { Conclusion }
 import ./watching { Impression }
 
 pub type Belief = cast(List<Impression>) | event(Impression) | conclusion(Conclusion)
 
+spec fn all_justified(grounds: [Impression], screen: [Beat]) -> Bool {
+  grounds.size > 0 and every seen in grounds { justifies(screen, seen) }
+}
+
+// Whether the belief cites something, and all that it cites is really on the screen.
+pub spec fn is_founded(belief: Belief, screen: [Beat]) -> Bool {
+  match belief {
+    :cast(entrances) => all_justified(entrances, screen)
+    :event(seen) => justifies(screen, seen)
+    :conclusion(conclusion) => all_justified(conclusion.grounds, screen)
+      and story.links(conclusion.grounds, conclusion.verdict)
+  }
+}
+
 pub fn beliefs_from(screen: [Beat]) -> List<Belief> {
+  claim every belief in result { is_founded(belief, screen) }
+
+  // She never reports a handover if either half of it was cut.
+  claim every belief in result {
+    if belief is :event(Impression { idea: :passes(giver, prop, taker), .. }) {
+      screen.any(beat => beat.subject == giver and beat.prop == prop)
+        and screen.any(beat => beat.subject == taker and beat.prop == prop)
+    }
+  }
+
   impressions = watching.watch(screen)
   var beliefs = List<Belief>()
   entrances = impressions.filter(seen => seen.idea is :appears(_))

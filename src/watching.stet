@@ -1,4 +1,5 @@
 // What the viewer makes of the beats as they go by. Her only input is what's on the screen.
+import ./evidence { justifies }
 import ./film { Beat, Feeling, Line, Prop, Reply, Thing }
 
 pub data Asked { asker: Thing, line: Line }
@@ -17,6 +18,8 @@ pub type Idea =
 pub data Impression { idea: Idea, earlier: Size, later: Size }
 
 pub fn watch(screen: [Beat]) -> List<Impression> {
+  claim every seen in result { justifies(screen, seen) }
+
   var impressions = List<Impression>()
   for at in 0..screen.size {
     for thing in Thing.all {
@@ -37,6 +40,8 @@ fn alone(idea: Idea, at: Size) -> Impression { Impression { idea, earlier: at, l
 // A prop has changed hands if someone else had it when she last saw it held.
 fn follow_prop(screen: [Beat], at: Size) -> Impression? {
   require at < screen.size
+  claim (result is none) == (screen[at].prop is none)
+  claim if result is some(seen) { justifies(screen, seen) }
 
   prop = try screen[at].prop
   holder = screen[at].subject
@@ -50,6 +55,8 @@ fn follow_prop(screen: [Beat], at: Size) -> Impression? {
 
 fn read_action(screen: [Beat], at: Size) -> Impression? {
   require at < screen.size
+  claim (result is none) == (screen[at].action is none)
+  claim if result is some(seen) { justifies(screen, seen) }
 
   who = screen[at].subject
   match try screen[at].action {

@@ -1,0 +1,78 @@
+// What it takes for film to justify an impression. Only claims use this, and it calls none of the
+// code that they judge.
+import ./film { Action, Beat, Thing }
+import ./watching { Impression }
+
+// Whether the beats that `seen` cites are on the screen, and show just what it says.
+pub spec fn justifies(screen: [Beat], seen: Impression) -> Bool {
+  if not (seen.earlier <= seen.later < screen.size) { return false }
+  first = screen[seen.earlier]
+  second = screen[seen.later]
+  match seen.idea {
+    :appears(thing) => seen.earlier == seen.later and is_visible(first, thing)
+    :holds(who, prop) => seen.earlier == seen.later and first.subject == who and first.prop == prop
+    :passes(giver, prop, taker) => giver != taker
+      and first.subject == giver
+      and first.prop == prop
+      and second.subject == taker
+      and second.prop == prop
+      and every at in seen.earlier + 1..seen.later { screen[at].prop != prop }
+    :looks(who, sight) => does(first, who, :look) and comes_next(screen, seen, who, sight)
+    :says(who, line, hearer) =>
+      does(first, who, :say(line)) and comes_next(screen, seen, who, hearer)
+    :feels(who, feeling, cause) =>
+      does(second, who, :feel(feeling)) and came_before(screen, seen, who, cause)
+    :answers(who, reply, none) => does(second, who, :answer(reply))
+      and seen.earlier == seen.later
+      and every at in 0..seen.later { not is_question_for(screen[at], who) }
+    :answers(who, reply, some(asked)) => does(second, who, :answer(reply))
+      and does(first, asked.asker, :say(asked.line))
+      and is_question_for(first, who)
+      and every at in seen.earlier + 1..seen.later { not is_question_for(screen[at], who) }
+  }
+}
+
+spec fn does(beat: Beat, who: Thing, action: Action) -> Bool {
+  beat.subject == who and beat.action == action
+}
+
+spec fn is_visible(beat: Beat, thing: Thing) -> Bool {
+  beat.subject == thing
+    or (thing == :microphone and beat.has_microphone)
+    or (thing == :ring and beat.prop == :ring)
+    or (thing == :rose and beat.prop == :rose)
+}
+
+spec fn draws_the_eye(beat: Beat, thing: Thing) -> Bool {
+  if beat.has_microphone { thing == :microphone } else { thing == beat.subject }
+}
+
+spec fn is_question_for(beat: Beat, who: Thing) -> Bool {
+  beat.subject != who and beat.action is some(:say(:marry_me | :carry_me | :more_soup))
+}
+
+spec fn comes_next(screen: [Beat], seen: Impression, who: Thing, sight: Thing?) -> Bool {
+  require seen.earlier <= seen.later < screen.size
+
+  match sight {
+    none => seen.earlier == seen.later
+      and every at in seen.earlier + 1..screen.size { draws_the_eye(screen[at], who) }
+    some(thing) => seen.earlier < seen.later
+      and thing != who
+      and draws_the_eye(screen[seen.later], thing)
+      and every at in seen.earlier + 1..seen.later { draws_the_eye(screen[at], who) }
+  }
+}
+
+spec fn came_before(screen: [Beat], seen: Impression, who: Thing, cause: Thing?) -> Bool {
+  require seen.earlier <= seen.later < screen.size
+
+  match cause {
+    none => seen.earlier == seen.later
+      and every at in 0..seen.later { draws_the_eye(screen[at], who) }
+    some(thing) => seen.earlier < seen.later
+      and thing != who
+      and draws_the_eye(screen[seen.earlier], thing)
+      and every at in seen.earlier + 1..seen.later { draws_the_eye(screen[at], who) }
+  }
+}
