@@ -5,7 +5,9 @@ import ./footage { BeatId }
 
 pub type Strip { pub readonly ids: List<BeatId> = [] }
   // There's one print, so no beat appears twice.
-  claim every id in @ids { @ids.count(other => other == id) == 1 }
+  claim every at, id in @ids {
+    every earlier in 0..at { @ids[earlier] != id }
+  }
 
 pub type Spot = first | last | before(Strip) | after(Strip)
 
@@ -27,6 +29,14 @@ pub fn Strip.push(edit self, id: BeatId) -> Bool {
 
 // Splices `piece` in at `spot`, first lifting out any of it that's already here.
 pub fn Strip.splice(edit self, piece: Strip, spot: Spot) {
+  spec others = (old @ids).filter(id => not piece.ids.has(id))
+  claim fails
+    == (spot is :before(anchor) | :after(anchor) and not others.any(id => anchor.ids.has(id)))
+  claim if fails { @ids == old @ids }
+  claim if succeeds {
+    any gap in 0..=others.size { @ids == others[..gap] + piece.ids + others[gap..] }
+  }
+
   rest = @ids.filter(id => not piece.ids.has(id))
   at = position(rest, spot) else fail NotInStrip {}
   @ids = rest[..at] + piece.ids + rest[at..]
@@ -43,14 +53,26 @@ fn position(ids: [BeatId], spot: Spot) -> Int? {
 
 // Removes whatever part of `piece` is here.
 pub fn Strip.remove(edit self, piece: Strip) {
+  claim fails == not piece.ids.any(id => (old @ids).has(id))
+  claim @ids == if fails { old @ids } else { (old @ids).filter(id => not piece.ids.has(id)) }
+
   if not piece.ids.any(id => @ids.has(id)) { fail NotInStrip {} }
   @ids.retain(id => not piece.ids.has(id))
 }
 
 // Of the shots that `piece` comes from, keeps only its beats.
 pub fn Strip.trim_to(edit self, piece: Strip) {
+  claim succeeds == piece.ids.all(id => (old @ids).has(id))
+  claim if fails { @ids == old @ids }
+  claim if succeeds { @ids == (old @ids).filter(id => survives_trim(id, piece)) }
+
   if not piece.ids.all(id => @ids.has(id)) { fail NotInStrip {} }
   @ids.retain(id => piece.ids.has(id) or not piece.has_shot_of(id))
+}
+
+spec fn survives_trim(id: BeatId, piece: Strip) -> Bool {
+  piece.ids.has(id)
+    or every kept in piece.ids { footage.entries[kept].shot != footage.entries[id].shot }
 }
 
 fn Strip.has_shot_of(self, id: BeatId) -> Bool {
