@@ -1,3 +1,4 @@
+import random
 import ./film { Thing }
 import ./helpers { named, strip_of }
 
@@ -48,5 +49,18 @@ test "whatever she names is in the shots that she cites" (ids: List<BeatId>) {
     }
 
     expect screening.explain(index).all(line => line.size < 80)
+  }
+}
+
+test "the whole bin, in any order, is retold within the page and with sources" (seed: u64) {
+  var ids = List<BeatId>(), rng = random.new(seed)
+  for id in 0..footage.entries.size { ids.push(id) }
+  rng.shuffle(edit ids)
+  screening = Screening(strip_of(ids))
+  for index, belief in screening.beliefs {
+    lines = screening.report(index)
+    expect lines.all(line => line.size < 80)
+    printed = lines.join(" ").cut('[').1 else panic("no sources")
+    expect named(printed.trim_suffix("]")).ids == screening.sources(belief)
   }
 }

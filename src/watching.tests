@@ -65,3 +65,9 @@ test "she follows props as a continuity sheet would" (screen: List<Beat>) {
 
   expect watch(screen).map(seen => seen.idea).filter(idea => idea is :passes(_, _, _)) == expected
 }
+
+test "no look, line, feeling or answer gets past her" (screen: List<Beat>) {
+  noticed =
+    watch(screen).count(seen => seen.idea is not :appears(_) | :holds(_, _) | :passes(_, _, _))
+  expect noticed == screen.count(beat => beat.action is not none)
+}
