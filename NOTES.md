@@ -13,3 +13,21 @@
 4. She takes people to look at whatever comes next, and to react to whatever came before.
 5. An edit changes only the footage that I named, and one that's refused changes nothing.
 6. Every job that the game sets me can be done with the footage in the bin.
+
+## Other rules
+- A microphone in the picture is what others look at and react to, whoever else is in it.
+- She knows the cast by their roles. In a question, "she" is the heroine and "he" is the captain.
+- She sees love where the signs from one party to another add up to 3, so one may love several.
+  Longing or a declaration counts 3. Joy, a proposal, a yes to one, or giving the rose counts 2. A
+  look, sorrow or asking to be carried counts 1. Boredom takes away 2, and disgust, anger or a no to
+  a proposal takes away 3.
+- Only the last answer to a proposal counts, and only from the one that it was put to.
+- Two who love each other are engaged without words if the ring's last move is between them, unless
+  the taker has refused the giver, or the giver is the one who answered a proposal.
+- Anger at someone who loves, or is loved by, one's own beloved is jealousy.
+- Whoever is seen to come by the ring, and looks guilty then or later, has stolen it.
+- The ring on its velvet is in nobody's hands, so it's neither end of a handover.
+- A question is about the cut as it stands, screened or not. Belief numbers last until the next edit.
+- A job is marked only by `screen`. Jobs may be done in any order, and the cut carries over.
+- Nothing is saved. The list after "Your cut" can be typed back after `order`.
+- The prompt, which is the only part-line, appears only when the input is a terminal.
