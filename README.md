@@ -36,7 +36,7 @@ For every cut:
 - She reports a prop changing hands only if the cut shows it with one holder, and next with the other.
 - A conclusion about two parties, such as love or theft, rests on something that she saw link them.
 - No beat is in the cut twice. A splice, a drop or a trim leaves the other footage in its order, and
-  is refused only when it needs footage that isn't there, in which case it changes nothing.
+  one that's refused changes nothing.
 
 ## What's only tested
 - That she misses nothing, and which conclusions she draws from what she saw.

@@ -1,4 +1,5 @@
-// Everything that was filmed. The viewer may not use this module: see package.stet.
+// Everything that was filmed. The viewer's modules mustn't import this one. The limit in
+// package.stet keeps them from its functions, but not from its constants.
 import ./film { Action, Beat, Prop, Thing }
 
 // A beat as the editor's log has it. It's known by its shot and letter, as in 3c.

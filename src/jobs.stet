@@ -129,7 +129,10 @@ pub fn Need.wording(self) -> Text {
   match self {
     :concludes(who, relation, whom) => "the {who.name} {verb(relation)} the {whom.name}"
     :loves_only(who, whom) => "the {who.name} loves the {whom.name}, and no other"
-    :travels(prop, holders) => "the {prop.name} goes from {holders.map(holder => holder.name).join(" to ")}, and nowhere else"
+    :travels(prop, holders) => {
+      stops = holders.map(holder => holder.name).join(" to ")
+      "the {prop.name} goes from {stops}, and nowhere else"
+    }
     :proposal => "the captain proposes to the heroine"
     :equipment_ignored => "nobody looks at, speaks to or reacts to the equipment"
     :silence => "nobody says a word"

@@ -18,7 +18,8 @@ fn cue(beat: Beat) -> Text {
 
 pub fn beat_line(id: BeatId, mark: Str = " ") -> Text {
   entry = footage.entries[id]
-  "  {mark}{entry.label().pad_start(4)}  {entry.description.pad_end(50)}{cue(entry.beat)}".trim_end()
+  label = entry.label().pad_start(4)
+  "  {mark}{label}  {entry.description.pad_end(50)}{cue(entry.beat)}".trim_end()
 }
 
 pub fn bin(in_use: Strip) -> List<Text> {

@@ -60,10 +60,12 @@ fn saying(line: Line, hearer: Str) -> Text {
 
 fn answering(reply: Reply, asked: Asked) -> Text {
   asker = asked.asker.name
-  match asked.line {
-    :marry_me | :love_you => "says {reply.name} to the {asker}"
-    :carry_me => "{if reply == :yes { "is thrilled" } else { "refuses" }} to carry the {asker}"
-    :more_soup => "passionately {if reply == :yes { "accepts" } else { "rejects" }} a second helping from the {asker}"
+  match (asked.line, reply) {
+    (:marry_me | :love_you, _) => "says {reply.name} to the {asker}"
+    (:carry_me, :yes) => "is thrilled to carry the {asker}"
+    (:carry_me, :no) => "refuses to carry the {asker}"
+    (:more_soup, :yes) => "passionately accepts a second helping from the {asker}"
+    (:more_soup, :no) => "passionately rejects a second helping from the {asker}"
   }
 }
 
@@ -85,7 +87,7 @@ fn tell_verdict(verdict: Verdict) -> Text {
     :loves => "The {who} is in love with the {whom}. {on_loving(verdict.who, verdict.whom)}"
     :engaged_to => "The {who} is going to marry the {whom}. I shall need a hat."
     :refused => "The {who} has turned the {whom} down. I could hardly look."
-    :intruded_on => "The {who} answered the {whom}'s proposal, but wasn't the one being asked, so it doesn't count."
+    :intruded_on => "The {who} answered the {whom}'s proposal, but it was put to another. Awkward."
     :jealous_of => "The {who} is jealous of the {whom}. There'll be a duel."
     :robbed => "The {who} stole the ring from the {whom}. It's always the quiet ones."
   }
