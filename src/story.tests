@@ -16,6 +16,46 @@ test "love takes longing, a declaration or several smaller signs" {
   expect verdicts("12a 13a") == ["spaniel loves captain"]
 }
 
+test "each sign weighs what NOTES.md says" {
+  proposed = watching.Asked { asker: :captain, line: :marry_me }
+  (idea, weight): (Idea, Int) = each(
+    (:feels(:heroine, :longing, :captain), 3),
+    (:says(:heroine, :love_you, :captain), 3),
+    (:feels(:heroine, :joy, :captain), 2),
+    (:says(:heroine, :marry_me, :captain), 2),
+    (:answers(:heroine, :yes, proposed), 2),
+    (:passes(:heroine, :rose, :captain), 2),
+    (:looks(:heroine, :captain), 1),
+    (:feels(:heroine, :sorrow, :captain), 1),
+    (:says(:heroine, :carry_me, :captain), 1),
+    (:feels(:heroine, :guilt, :captain), 0),
+    (:says(:heroine, :more_soup, :captain), 0),
+    (:answers(:heroine, :yes, watching.Asked { ..proposed, line: :carry_me }), 0),
+    (:answers(:heroine, :no, watching.Asked { ..proposed, line: :more_soup }), 0),
+    (:passes(:heroine, :ring, :captain), 0),
+    (:passes(:captain, :rose, :heroine), 0),
+    (:feels(:heroine, :longing, :butler), 0),
+    (:feels(:heroine, :boredom, :captain), -2),
+    (:feels(:heroine, :disgust, :captain), -3),
+    (:feels(:heroine, :anger, :captain), -3),
+    (:answers(:heroine, :no, proposed), -3),
+  )
+
+  // Looks make up the difference, so one too few must leave her unconvinced.
+  looks = each(0..=7)
+  ideas = [idea] + List.filled(looks, Idea.looks(:heroine, :captain))
+  concluded = conclude(ideas.map(sign => Impression { idea: sign, earlier: 0, later: 1 }))
+  in_love = Verdict { who: :heroine, relation: :loves, whom: :captain }
+  expect concluded.any(found => found.verdict == in_love) == (weight + looks >= 3)
+}
+
+test "sorrow, asking to be carried or a yes can tip the balance" {
+  expect verdicts("1b 2b 5b 7a 1a") == []
+  expect verdicts("2b 6b 5b") == ["heroine loves captain"]
+  expect verdicts("13a 2c 6b") == ["captain loves heroine"]
+  expect verdicts("3c 4b 1b 2b") == ["heroine loves captain", "captain engaged_to heroine"]
+}
+
 test "an untrimmed sneeze or yawn undoes a longing" {
   expect verdicts(each("2b 4", "2b 4a 1c")) == []
 }
