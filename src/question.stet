@@ -2,7 +2,7 @@
 import ./film { Prop, Thing }
 import ./story { Verdict }
 import ./viewer { Belief }
-import ./watching { Idea }
+import ./watching { Idea, Impression }
 
 pub type Topic = jealousy | theft | marriage | love | feeling | looking | speech | props | anything
 
@@ -15,6 +15,9 @@ pub data Question {
   whom: Thing? = none,
   is_mutual: Bool = false,  // As in "are she and the butler in love?"
 }
+
+// What she says first, if anything, and then the positions of the beliefs that she gives.
+pub data Answer { remark: Text?, beliefs: List<Size> }
 
 table thing_called(word: Str) -> Thing? {
   "heroine" or "she" or "her" or "woman" or "lady" or "girl" => :heroine
@@ -89,7 +92,45 @@ fn find_topic(words: [Text], named: [Thing]) -> (Topic, Size)? {
   none
 }
 
-pub fn Question.is_answered_by(self, belief: Belief) -> Bool {
+pub fn Question.answer(self, beliefs: [Belief]) -> Answer {
+  for thing in @named {
+    if not beliefs.any(belief => belief.mentions(thing)) {
+      return Answer { remark: "What {thing.name}? I saw no {thing.name}.", beliefs: [] }
+    }
+  }
+
+  exact = @find_answers(beliefs)
+  if @topic == :props
+      and not exact.any(
+        index => beliefs[index] is :event(Impression { idea: :passes(_, _, _), .. })
+      ) {
+    return Answer { remark: "I never saw it change hands.", beliefs: exact }
+  }
+
+  if not exact.is_empty() { return Answer { remark: none, beliefs: exact } }
+
+  // If the heroine doesn't love the captain, the editor will want to know whom she does love.
+  near = Question { ..self, whom: none, is_mutual: false }.find_answers(beliefs)
+  Answer {
+    remark: if near.is_empty() {
+      "I saw nothing of the kind."
+    } else {
+      "I didn't see that, but I'll tell you what I did see."
+    },
+    beliefs: near,
+  }
+}
+
+fn Question.find_answers(self, beliefs: [Belief]) -> List<Size> {
+  var found = List<Size>()
+  for index, belief in beliefs {
+    if @is_answered_by(belief) { found.push(index) }
+  }
+
+  found
+}
+
+fn Question.is_answered_by(self, belief: Belief) -> Bool {
   if @topic == :anything { return @named.all(thing => belief.mentions(thing)) }
   match belief {
     :cast(_) => false

@@ -6,7 +6,8 @@ import ./voice
 // Her remark, and then the first sentence of each belief that she gives.
 fn answer(text: Str, cut: Str = "3a-b 1b 3c 4a-b 9b-c 6a") -> List<Text> {
   screened = Screening(named(cut))
-  given = screened.answer(parse(command.words_of(text)) else panic("not a question"))
+  asked = parse(command.words_of(text)) else panic("not a question")
+  given = asked.answer(screened.beliefs)
   var sentences = List<Text>()
   if given.remark is some(remark) { sentences.push(remark) }
   for index in given.beliefs {

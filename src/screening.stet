@@ -3,7 +3,6 @@ import ./footage { BeatId }
 import ./listing
 import ./notation
 import ./page { paragraph }
-import ./question { Question }
 import ./story
 import ./strip { Strip }
 import ./viewer { Belief }
@@ -11,9 +10,6 @@ import ./voice
 import ./watching { Idea, Impression }
 
 pub type Screening { pub readonly cut: Strip, pub readonly beliefs: List<Belief> }
-
-// What she says first, if anything, and then the positions of the beliefs that she gives.
-pub data Answer { remark: Text?, beliefs: List<Size> }
 
 pub fn Screening.new(take cut: Strip) -> Screening {
   claim result.cut == old cut
@@ -73,44 +69,6 @@ pub fn Screening.retell(self) -> List<Text> {
 
   var lines: List<Text> = ["\"Now, let me see.\""]
   lines + events + ["{upshot}"] + conclusions
-}
-
-pub fn Screening.answer(self, asked: Question) -> Answer {
-  for thing in asked.named {
-    if not @beliefs.any(belief => belief.mentions(thing)) {
-      return Answer { remark: "What {thing.name}? I saw no {thing.name}.", beliefs: [] }
-    }
-  }
-
-  exact = @beliefs_on(asked)
-  if asked.topic == :props
-      and not exact.any(
-        index => @beliefs[index] is :event(Impression { idea: :passes(_, _, _), .. })
-      ) {
-    return Answer { remark: "I never saw it change hands.", beliefs: exact }
-  }
-
-  if not exact.is_empty() { return Answer { remark: none, beliefs: exact } }
-
-  // If the heroine doesn't love the captain, the editor will want to know whom she does love.
-  near = @beliefs_on(Question { ..asked, whom: none, is_mutual: false })
-  Answer {
-    remark: if near.is_empty() {
-      "I saw nothing of the kind."
-    } else {
-      "I didn't see that, but I'll tell you what I did see."
-    },
-    beliefs: near,
-  }
-}
-
-fn Screening.beliefs_on(self, asked: Question) -> List<Size> {
-  var found = List<Size>()
-  for index, belief in @beliefs {
-    if asked.is_answered_by(belief) { found.push(index) }
-  }
-
-  found
 }
 
 pub fn Screening.explain(self, index: Size) -> List<Text> {

@@ -105,7 +105,7 @@ fn Session.screen(edit self) -> List<Text> {
 fn Session.ask(edit self, asked: Question, wants_reasons: Bool) -> List<Text> {
   @last_question = asked
   screening = Screening(@cut)
-  answer = screening.answer(asked)
+  answer = asked.answer(screening.beliefs)
   var lines = List<Text>()
   if answer.remark is some(remark) { lines.push("\"{remark}\"") }
   for index in answer.beliefs {
