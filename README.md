@@ -47,6 +47,7 @@ For every cut:
 Indexes and arithmetic that the compiler doesn't prove safe are checked at run time.
 
 ## The code
-`footage`, `strip` and `notation` are the editor's side. `watching`, `story`, `viewer` and `voice`
-are the viewer's, and are given only the beats on the screen. `evidence` states what her beliefs are
-proved against. `screening` joins the two sides, and `session` turns each line into a reply.
+`footage`, `strip` and `notation` are the editor's side. `audience/` is the viewer's. It's given only
+the beats on the screen, and the compiler refuses it any import from the editor's side, which is why
+its tests are outside it. `audience/evidence` states what her beliefs are proved against.
+`screening` joins the two sides, and `session` turns each line into a reply.

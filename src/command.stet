@@ -1,6 +1,6 @@
 // Works out what the player meant by a line.
+import ./audience/question { Question }
 import ./notation
-import ./question { Question }
 import ./strip { Spot, Strip }
 
 pub type Edit = splice(Strip, Spot) | remove(Strip) | trim(Strip) | replace(Strip)

@@ -1,6 +1,5 @@
-// Everything that was filmed. The viewer's modules mustn't import this one. The limit in
-// package.stet keeps them from its functions, but not from its constants.
-import ./film { Action, Beat, Prop, Thing }
+// Everything that was filmed. The viewer's modules, in audience/, can't import this one.
+import ./audience/film { Action, Beat, Prop, Thing }
 
 // A beat as the editor's log has it. It's known by its shot and letter, as in 3c.
 pub data Entry { shot: Int, letter: Char, description: Text, beat: Beat }

@@ -1,8 +1,8 @@
 // What the studio wants from the scene. A cut is judged by what the viewer makes of it.
-import ./film { Prop, Thing }
+import ./audience/film { Prop, Thing }
+import ./audience/story { Relation, Verdict }
+import ./audience/watching { Idea }
 import ./screening { Screening }
-import ./story { Relation, Verdict }
-import ./watching { Idea }
 
 pub type Need =
   | concludes(Thing, Relation, Thing)

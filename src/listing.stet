@@ -1,5 +1,5 @@
 // Lists footage for the editor.
-import ./film { Beat }
+import ./audience/film { Beat }
 import ./footage { BeatId }
 import ./notation
 import ./page

@@ -1,7 +1,8 @@
+import ./audience/question { parse }
+import ./audience/voice
 import ./command
 import ./helpers { named }
 import ./screening { Screening }
-import ./voice
 
 // Her remark, and then the first sentence of each belief that she gives.
 fn answer(text: Str, cut: Str = "3a-b 1b 3c 4a-b 9b-c 6a") -> List<Text> {

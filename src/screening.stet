@@ -1,13 +1,13 @@
 // Runs a cut for the viewer, and sets what she says beside the editor's names for the shots.
+import ./audience/story
+import ./audience/viewer { Belief }
+import ./audience/voice
+import ./audience/watching { Idea, Impression }
 import ./footage { BeatId }
 import ./listing
 import ./notation
 import ./page { paragraph }
-import ./story
 import ./strip { Strip }
-import ./viewer { Belief }
-import ./voice
-import ./watching { Idea, Impression }
 
 pub type Screening { pub readonly cut: Strip, pub readonly beliefs: List<Belief> }
 

@@ -1,5 +1,5 @@
 import random
-import ./film { Thing }
+import ./audience/film { Thing }
 import ./helpers { named, strip_of }
 
 test "she retells the scene, and cites the shots for each belief" {

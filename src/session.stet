@@ -1,10 +1,10 @@
 // One sitting at the editing bench: takes a line, and returns the lines to print.
+import ./audience/question { Question }
 import ./command { Command, Edit }
 import ./desk { Desk }
 import ./listing
 import ./notation
 import ./page { paragraph }
-import ./question { Question }
 import ./screening { Screening }
 import ./strip { Strip }
 

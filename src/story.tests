@@ -1,3 +1,5 @@
+import ./audience/story { Verdict, conclude }
+import ./audience/watching { Idea, Impression }
 import ./footage { BeatId }
 import ./helpers { named, strip_of }
 

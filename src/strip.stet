@@ -1,6 +1,6 @@
 // A strip of film, and the edits that can be made to one. The cut is a strip, and so is each piece
 // of footage that the editor names.
-import ./film { Beat }
+import ./audience/film { Beat }
 import ./footage { BeatId }
 
 pub type Strip { pub readonly ids: List<BeatId> = [] }

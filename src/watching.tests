@@ -1,3 +1,5 @@
+import ./audience/film { Beat, Prop, Thing }
+import ./audience/watching { Asked, Idea, watch }
 import ./helpers { named }
 
 fn ideas(cut: Str) -> List<Idea> {

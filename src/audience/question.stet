@@ -1,4 +1,6 @@
 // Understands a question by its key words, and picks out the beliefs that answer it.
+pub module
+
 import ./film { Prop, Thing }
 import ./story { Verdict }
 import ./viewer { Belief }

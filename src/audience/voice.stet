@@ -1,5 +1,7 @@
 // The viewer's words. A sentence names only the things in its belief, so that no turn of phrase can
 // give away footage that she hasn't seen.
+pub module
+
 import ./film { Feeling, Line, Prop, Reply, Thing }
 import ./story { Relation, Verdict }
 import ./viewer { Belief }

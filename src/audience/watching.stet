@@ -1,4 +1,6 @@
 // What the viewer makes of the beats as they go by. Her only input is what's on the screen.
+pub module
+
 import ./evidence { justifies }
 import ./film { Beat, Feeling, Line, Prop, Reply, Thing }
 

@@ -1,4 +1,5 @@
 // What a piece of film can show. The editor and the viewer share these terms, and nothing else.
+pub module
 
 pub table Thing | is_alive: Bool | is_equipment: Bool {
   heroine       | true           | false

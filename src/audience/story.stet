@@ -1,4 +1,6 @@
 // The viewer's account of who loves whom, which she builds from her impressions alone.
+pub module
+
 import ./film { Feeling, Line, Thing }
 import ./watching { Idea, Impression }
 

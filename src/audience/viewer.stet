@@ -1,4 +1,6 @@
 // All that the viewer believes after a screening, in the order that she tells it.
+pub module
+
 import ./evidence { justifies }
 import ./film { Beat, Thing }
 import ./story { Conclusion }
