@@ -25,7 +25,8 @@
 - Two who love each other are engaged without words if the ring's last move is between them, unless
   the taker has refused the giver, or the giver is the one who answered a proposal.
 - Anger at someone who loves, or is loved by, one's own beloved is jealousy.
-- Whoever is seen to come by the ring, and looks guilty then or later, has stolen it.
+- Whoever is seen to come by the ring, and looks guilty then or later, has stolen it. What the guilt
+  reacts to makes no difference, so a theft doesn't cite that shot.
 - The ring on its velvet is in nobody's hands, so it's neither end of a handover.
 - A question is about the cut as it stands, screened or not. Belief numbers last until the next edit.
 - A job is marked only by `screen`. Jobs may be done in any order, and the cut carries over.

@@ -35,6 +35,22 @@ test "love doesn't cite a shot that had no bearing on it" {
   expect Screening(named("3a 11a 3b 1a 6a")).retell().last()?.ends_with("[3b 1a]") == true
 }
 
+test "a theft cites the guilty face, and not whatever came before it" {
+  screening = Screening(named("6a 9b 11a 9c"))
+  expect screening.report(3) == ["  4. The butler feels guilty about the soup. [11a 9c]"]
+  expect screening.explain(4) == [
+    "  5. The butler stole the ring from the heroine. It's always the quiet ones.",
+    "     [6a 9b-c]",
+    "     First it changes hands, and then there's that guilty face.",
+    "   - The ring passes from the heroine to the butler. I saw it in one place,",
+    "     and then in the other.",
+    "       6a  The ring sparkles on the heroine's finger.",
+    "       9b  He has the ring on his little finger.",
+    "   - The butler has a guilty face. I saw it with my own eyes.",
+    "       9c  He starts guiltily, and hides his hands.          <- guilt",
+  ]
+}
+
 test "she makes nothing of an empty screen" {
   expect Screening(Strip()).retell() == ["\"Has it started, dear?\""]
 }

@@ -69,7 +69,7 @@ test "she follows props as a continuity sheet would" (screen: List<Beat>) {
 }
 
 test "no look, line, feeling or answer gets past her" (screen: List<Beat>) {
-  noticed =
-    watch(screen).count(seen => seen.idea is not :appears(_) | :holds(_, _) | :passes(_, _, _))
+  noticed = watch(screen)
+    .count(seen => seen.idea is :looks(_, _) | :says(_, _, _) | :feels(_, _, _) | :answers(_, _, _))
   expect noticed == screen.count(beat => beat.action is not none)
 }

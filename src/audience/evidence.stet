@@ -10,6 +10,7 @@ pub spec fn justifies(screen: [Beat], seen: Impression) -> Bool {
   second = screen[seen.later]
   match seen.idea {
     :appears(thing) => seen.earlier == seen.later and is_visible(first, thing)
+    :seems_guilty(who) => seen.earlier == seen.later and does(first, who, :feel(:guilt))
     :holds(who, prop) => seen.earlier == seen.later and first.subject == who and first.prop == prop
     :passes(giver, prop, taker) => giver != taker
       and first.subject == giver

@@ -36,7 +36,7 @@ pub fn warmth(idea: Idea) -> Int {
     :feels(_, feeling, _) => warmth_of_feeling(feeling)
     :answers(_, reply, some(asked)) if asked.line == :marry_me => if reply == :yes { 2 } else { -3 }
     :passes(_, :rose, _) => 2
-    :answers(_, _, _) | :passes(_, :ring, _) | :holds(_, _) | :appears(_) => 0
+    :answers(_, _, _) | :passes(_, :ring, _) | :holds(_, _) | :appears(_) | :seems_guilty(_) => 0
   }
 }
 
@@ -151,8 +151,7 @@ fn jealousy(seen: [Impression], who: Thing, rival: Thing) -> List<Impression>? {
 // Whoever comes by the ring, and then looks guilty, has stolen it.
 fn theft(seen: [Impression], thief: Thing, victim: Thing) -> List<Impression>? {
   taking = try seen.first_where(sign => sign.idea == :passes(victim, :ring, thief))
-  guilt = try seen.first_where(
-    sign => sign.later >= taking.later and sign.idea is :feels(who, :guilt, _) and who == thief
-  )
+  guilt =
+    try seen.first_where(sign => sign.later >= taking.later and sign.idea == :seems_guilty(thief))
   [taking, guilt]
 }

@@ -48,7 +48,7 @@ pub fn beliefs_from(screen: [Beat]) -> List<Belief> {
 // Once she has said who has a prop, she mentions it again only when it moves.
 fn is_event(seen: Impression, before: [Impression]) -> Bool {
   match seen.idea {
-    :appears(_) => false
+    :appears(_) | :seems_guilty(_) => false
     :holds(_, prop) => not before.any(other => other.idea is :holds(_, held) and held == prop)
     else => true
   }

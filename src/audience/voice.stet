@@ -33,6 +33,7 @@ pub fn tell_idea(idea: Idea) -> Text {
       "{feeling_verb(feeling)} something, but I came in too late to see what"
     :answers(_, reply, some(asked)) => answering(reply, asked)
     :answers(_, reply, none) => "says {reply.name}, though nobody has asked anything"
+    :seems_guilty(_) => "has a guilty face"
     :holds(:soup, prop) => "has the {prop.name} in it"
     :holds(_, prop) => "has the {prop.name}"
     :passes(giver, prop, taker) => return passing(giver, prop, taker)
@@ -116,7 +117,7 @@ table on_loving(lover: Thing, beloved: Thing) -> Str {
 // The assumption that took her from the beats to the idea.
 pub fn reason_for_idea(idea: Idea) -> Str {
   match idea {
-    :appears(_) | :holds(_, _) => "I saw it with my own eyes."
+    :appears(_) | :seems_guilty(_) | :holds(_, _) => "I saw it with my own eyes."
     :looks(_, some(_)) => "People look at whatever comes next."
     :says(_, _, some(_)) => "People speak to whatever comes next."
     :looks(_, none) | :says(_, _, none) => "Nothing else came after it."

@@ -6,13 +6,15 @@ import ./film { Beat, Feeling, Line, Prop, Reply, Thing }
 
 pub data Asked { asker: Thing, line: Line }
 
-// An optional part is none if the film had nothing to fill it with.
+// An optional part is none if the film had nothing to fill it with. A guilty face is noted apart
+// from what it reacts to, since only the face counts toward a theft.
 pub type Idea =
   | appears(Thing)
   | looks(Thing, Thing?)
   | says(Thing, Line, Thing?)
   | feels(Thing, Feeling, Thing?)
   | answers(Thing, Reply, Asked?)
+  | seems_guilty(Thing)
   | holds(Thing, Prop)
   | passes(from: Thing, Prop, to: Thing)
 
@@ -32,6 +34,9 @@ pub fn watch(screen: [Beat]) -> List<Impression> {
 
     if follow_prop(screen, at) is some(impression) { impressions.push(impression) }
     if read_action(screen, at) is some(impression) { impressions.push(impression) }
+    if screen[at].action == :feel(:guilt) {
+      impressions.push(alone(:seems_guilty(screen[at].subject), at))
+    }
   }
 
   impressions
@@ -117,7 +122,7 @@ pub fn Idea.parties(self) -> (Thing, Thing?) {
     :appears(thing) => (thing, none)
     :looks(who, other) | :says(who, _, other) | :feels(who, _, other) => (who, other)
     :answers(who, _, asked) => (who, asked?.asker)
-    :holds(who, _) => (who, none)
+    :seems_guilty(who) | :holds(who, _) => (who, none)
     :passes(giver, _, taker) => (giver, taker)
   }
 }
