@@ -21,9 +21,10 @@
   Longing or a declaration counts 3. Joy, a proposal, a yes to one, or giving the rose counts 2. A
   look, sorrow or asking to be carried counts 1. Boredom takes away 2, and disgust, anger or a no to
   a proposal takes away 3.
-- Only the last answer to a proposal counts, and only from the one that it was put to.
+- Only the last answer to a proposal makes an engagement or a refusal, and only from the one that it
+  was put to. Anyone else who answers has butted in. Every answer counts for or against love.
 - Two who love each other are engaged without words if the ring's last move is between them, unless
-  the taker has refused the giver, or the giver is the one who answered a proposal.
+  the taker's last answer to the giver's proposal was no, or the giver has answered the taker's.
 - Anger at someone who loves, or is loved by, one's own beloved is jealousy.
 - Whoever is seen to come by the ring, and looks guilty then or later, has stolen it. What the guilt
   reacts to makes no difference, so a theft doesn't cite that shot.

@@ -35,6 +35,32 @@ test "love doesn't cite a shot that had no bearing on it" {
   expect Screening(named("3a 11a 3b 1a 6a")).retell().last()?.ends_with("[3b 1a]") == true
 }
 
+// The shots that are printed beside the one belief that begins with `words`.
+fn shots_cited(cut: Str, words: Str) -> Text {
+  screening = Screening(named(cut))
+  [index] = List
+      .filled_by(screening.beliefs.size, at => at)
+      .filter(at => voice.tell(screening.beliefs[at]).starts_with(words))
+    else panic("not one belief")
+  printed = screening.report(index).join(" ").cut('[').1 else panic("no sources")
+  printed.trim_suffix("]")
+}
+
+test "a conclusion cites its own shots, whatever else is in the cut" {
+  (scene, words, shots) = each(
+    ("3b 1a 8a 7c 2b 4a", "The captain is in love", "3b 1a"),
+    ("2b 4a 1c 8a 5b 7c 6b", "The heroine is in love", "2b 4a 1c 7c 6b"),
+    ("3b 1a 10a 2d", "The captain is jealous", "3b 1a 10a 2d"),
+    ("3c 1a 5a 4b 10b", "The captain is going to marry", "3c 1a 4b"),
+    ("3c 1a 4b 5a 10b", "The heroine has turned", "3c 1a 5a"),
+    ("3c 1a 4b 10b", "The butler answered", "3c 1a 10b"),
+    ("9b 1a 7b 3a 4a 6a", "The captain is going to marry", "1a 7b 3a 4a 6a"),
+    ("3a 6a 9b 12c 9c", "The butler stole", "6a 9b-c"),
+  )
+  aside = "9a 11a 1b 14a 12b 7a 2a"
+  expect shots_cited(each(scene, "{aside} {scene}", "{scene} {aside}"), words) == shots
+}
+
 test "a theft cites the guilty face, and not whatever came before it" {
   screening = Screening(named("6a 9b 11a 9c"))
   expect screening.report(3) == ["  4. The butler feels guilty about the soup. [11a 9c]"]

@@ -94,6 +94,11 @@ test "theft takes both positions of the ring, and then guilt" {
   expect verdicts(each("1a 9b-c", "6a 9b", "6a 9c 9b", "6a 9c")) == []
 }
 
+test "somebody else's guilt makes nobody a thief" {
+  expect verdicts("6a 9b 12c") == ["spaniel robbed butler"]
+  expect verdicts("3a 6a 9c") == []
+}
+
 test "a conclusion's grounds are enough to reach it" (ids: List<BeatId>) {
   for found in conclude(watching.watch(strip_of(ids).project())) {
     grounds = found.grounds.sorted_by(sign => sign.later)

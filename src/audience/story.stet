@@ -2,6 +2,7 @@
 pub module
 
 import ./film { Feeling, Line, Thing }
+import ./reasons { are_grounds, is_warranted }
 import ./watching { Idea, Impression }
 
 // Each reads from `who` to `whom`. To intrude on a suitor is to answer his proposal to another.
@@ -56,24 +57,35 @@ pub spec fn links(grounds: [Impression], verdict: Verdict) -> Bool {
 pub fn conclude(impressions: [Impression]) -> List<Conclusion> {
   claim every conclusion in result { rests_on(conclusion.grounds, impressions) }
   claim every conclusion in result { links(conclusion.grounds, conclusion.verdict) }
-
-  var conclusions = List<Conclusion>()
-  for relation in Relation.all {
-    for who in Thing.all {
-      for whom in Thing.all {
-        verdict = Verdict { who, relation, whom }
-        grounds = grounds_for(verdict, impressions) else continue
-        conclusions.push(Conclusion { verdict, grounds })
-      }
-    }
+  claim every conclusion in result {
+    is_warranted(conclusion.verdict, impressions)
+      and are_grounds(conclusion.grounds, conclusion.verdict, impressions)
   }
 
-  conclusions
+  claim every verdict: Verdict {
+    if is_warranted(verdict, impressions) { result.any(found => found.verdict == verdict) }
+  }
+
+  every_verdict()
+    .filter_map(verdict => grounds_for(verdict, impressions)
+      .map(grounds => Conclusion { verdict, grounds }))
+}
+
+fn every_verdict() -> List<Verdict> {
+  claim every verdict: Verdict { result.has(verdict) }
+
+  Relation.all.flat_map(relation => Thing.all.flat_map(who => Thing.all.map(whom => Verdict {
+    who,
+    relation,
+    whom,
+  })))
 }
 
 // The impressions that lead her to a verdict, or none if she doesn't reach it.
 fn grounds_for(verdict: Verdict, seen: [Impression]) -> List<Impression>? {
   claim if result is some(grounds) { rests_on(grounds, seen) and links(grounds, verdict) }
+  claim (result is not none) == is_warranted(verdict, seen)
+  claim if result is some(grounds) { are_grounds(grounds, verdict, seen) }
 
   Verdict { who, relation, whom } = verdict
   match relation {
@@ -88,6 +100,9 @@ fn grounds_for(verdict: Verdict, seen: [Impression]) -> List<Impression>? {
 
 // The grounds include whatever counted against it, since she weighed that too.
 fn love(seen: [Impression], lover: Thing, beloved: Thing) -> List<Impression>? {
+  claim (result is not none) == reasons.is_in_love(seen, lover, beloved)
+  claim if result is some(grounds) { grounds == reasons.signs_of_love(seen, lover, beloved) }
+
   signs =
     seen.filter(sign => sign.idea.parties() == (lover, some(beloved)) and warmth(sign.idea) != 0)
   if signs.sum(sign => warmth(sign.idea)) >= warmth_of_love { signs } else { none }

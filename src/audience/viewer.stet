@@ -3,7 +3,8 @@ pub module
 
 import ./evidence { justifies }
 import ./film { Beat, Thing }
-import ./story { Conclusion }
+import ./reasons { are_grounds, is_warranted }
+import ./story { Conclusion, Verdict }
 import ./watching { Impression }
 
 pub type Belief = cast(List<Impression>) | event(Impression) | conclusion(Conclusion)
@@ -30,6 +31,20 @@ pub fn beliefs_from(screen: [Beat]) -> List<Belief> {
     if belief is :event(Impression { idea: :passes(giver, prop, taker), .. }) {
       screen.any(beat => beat.subject == giver and beat.prop == prop)
         and screen.any(beat => beat.subject == taker and beat.prop == prop)
+    }
+  }
+
+  // She draws just the conclusions that are due, each on just its own grounds.
+  spec noticed = watching.watch(screen)
+  claim every belief in result {
+    if belief is :conclusion(Conclusion { verdict, grounds }) {
+      is_warranted(verdict, noticed) and are_grounds(grounds, verdict, noticed)
+    }
+  }
+
+  claim every verdict: Verdict {
+    if is_warranted(verdict, noticed) {
+      result.any(belief => belief is :conclusion(found) and found.verdict == verdict)
     }
   }
 
