@@ -1,6 +1,6 @@
 // What it takes for film to justify an impression. Only claims use this, and it calls none of the
 // code that they judge.
-import ./film { Action, Beat, Thing }
+import ./film { Action, Beat, Prop, Thing }
 import ./watching { Impression }
 
 // Whether the beats that `seen` cites are on the screen, and show just what it says.
@@ -33,7 +33,24 @@ pub spec fn justifies(screen: [Beat], seen: Impression) -> Bool {
   }
 }
 
-spec fn does(beat: Beat, who: Thing, action: Action) -> Bool {
+// Whether these two beats show the prop with one holder and then another, with no third between.
+pub spec fn shows_handover(
+  screen: [Beat],
+  seen: Impression,
+  giver: Thing,
+  prop: Prop,
+  taker: Thing,
+) -> Bool {
+  seen.earlier < seen.later < screen.size
+    and giver != taker
+    and screen[seen.earlier].subject == giver
+    and screen[seen.earlier].prop == prop
+    and screen[seen.later].subject == taker
+    and screen[seen.later].prop == prop
+    and every at in seen.earlier + 1..seen.later { screen[at].prop != prop }
+}
+
+pub spec fn does(beat: Beat, who: Thing, action: Action) -> Bool {
   beat.subject == who and beat.action == action
 }
 

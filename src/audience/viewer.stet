@@ -1,7 +1,7 @@
 // All that the viewer believes after a screening, in the order that she tells it.
 pub module
 
-import ./evidence { justifies }
+import ./evidence { does, justifies, shows_handover }
 import ./film { Beat, Thing }
 import ./reasons { are_grounds, is_warranted }
 import ./story { Conclusion, Verdict }
@@ -90,4 +90,46 @@ pub fn Belief.mentions(self, thing: Thing) -> Bool {
       or verdict.whom == thing
       or (verdict.relation == :robbed and thing == :ring)
   }
+}
+
+// The lemmas below say what mustn't happen in terms of the film itself, whatever her rules are.
+
+// A theft cites the ring with the victim and then with the thief, and the thief's own guilty face.
+pub proof fn no_theft_unseen(screen: [Beat], found: Conclusion) {
+  require beliefs_from(screen).has(:conclusion(found)), found.verdict.relation == :robbed
+
+  spec thief = found.verdict.who
+  claim found.grounds is [taking, guilt]
+    and shows_handover(screen, taking, found.verdict.whom, :ring, thief)
+    and taking.later <= guilt.later < screen.size
+    and guilt.earlier == guilt.later
+    and does(screen[guilt.later], thief, :feel(:guilt))
+}
+
+// An engagement cites his proposal and her yes after it, or else both positions of the ring.
+pub proof fn no_engagement_unseen(screen: [Beat], found: Conclusion) {
+  require beliefs_from(screen).has(:conclusion(found)), found.verdict.relation == :engaged_to
+
+  spec suitor = found.verdict.who
+  spec intended = found.verdict.whom
+  claim found.grounds.last() is some(seen)
+    and (shows_handover(screen, seen, suitor, :ring, intended)
+      or (seen.earlier < seen.later < screen.size
+        and does(screen[seen.earlier], suitor, :say(:marry_me))
+        and does(screen[seen.later], intended, :answer(:yes))))
+}
+
+// Whatever else rests on a prop's changing hands, such as a love on a rose, cites both positions.
+pub proof fn no_gift_unseen(screen: [Beat], found: Conclusion) {
+  require beliefs_from(screen).has(:conclusion(found))
+  claim every seen in found.grounds {
+    if seen.idea is :passes(giver, prop, taker) { shows_handover(screen, seen, giver, prop, taker) }
+  }
+}
+
+// She never has somebody marry a suitor whom they've turned down.
+pub proof fn no_wedding_after_refusal(screen: [Beat], wedding: Conclusion, refusal: Conclusion) {
+  require beliefs_from(screen).has(:conclusion(wedding)), wedding.verdict.relation == :engaged_to
+  require beliefs_from(screen).has(:conclusion(refusal)), refusal.verdict.relation == :refused
+  claim (wedding.verdict.who, wedding.verdict.whom) != (refusal.verdict.whom, refusal.verdict.who)
 }
