@@ -9,9 +9,13 @@ pub spec fn justifies(screen: [Beat], seen: Impression) -> Bool {
   first = screen[seen.earlier]
   second = screen[seen.later]
   match seen.idea {
-    :appears(thing) => seen.earlier == seen.later and is_visible(first, thing)
+    :appears(thing) => seen.earlier == seen.later and enters(screen, seen.later, thing)
     :seems_guilty(who) => seen.earlier == seen.later and does(first, who, :feel(:guilt))
-    :holds(who, prop) => seen.earlier == seen.later and first.subject == who and first.prop == prop
+    :holds(who, prop) => seen.earlier == seen.later
+      and first.subject == who
+      and first.prop == prop
+      and not (screen[..seen.later].last_where(beat => beat.prop == prop) is some(last)
+        and last.subject != who)
     :passes(giver, prop, taker) => giver != taker
       and first.subject == giver
       and first.prop == prop
@@ -31,6 +35,36 @@ pub spec fn justifies(screen: [Beat], seen: Impression) -> Bool {
       and is_question_for(first, who)
       and every at in seen.earlier + 1..seen.later { not is_question_for(screen[at], who) }
   }
+}
+
+// The position of the beat at which she gets an impression.
+pub spec fn moment(seen: Impression) -> Int {
+  if seen.idea is :looks(_, _) | :says(_, _, _) { seen.earlier } else { seen.later }
+}
+
+// Whether `seen` is what she makes of the look, line, feeling or answer at this position.
+pub spec fn is_of_action(seen: Impression, at: Int) -> Bool {
+  moment(seen) == at
+    and seen.idea is :looks(_, _) | :says(_, _, _) | :feels(_, _, _) | :answers(_, _, _)
+}
+
+// Whether `seen` is what she makes of the prop at this position.
+pub spec fn is_of_prop(seen: Impression, at: Int) -> Bool {
+  moment(seen) == at and seen.idea is :holds(_, _) | :passes(_, _, _)
+}
+
+// Whether she took in all of the beat at this position, and counted nothing in it twice.
+pub spec fn takes_in(screen: [Beat], at: Size, noticed: [Impression]) -> Bool {
+  require at < screen.size
+
+  beat = screen[at]
+  noticed.count(seen => is_of_action(seen, at)) == (if beat.action is none { 0 } else { 1 })
+    and noticed.count(seen => is_of_prop(seen, at)) == (if beat.prop is none { 0 } else { 1 })
+    and (beat.action != :feel(:guilt)
+      or noticed.any(seen => seen.later == at and seen.idea is :seems_guilty(_)))
+    and every thing: Thing {
+      if enters(screen, at, thing) { noticed.any(seen => seen.idea == :appears(thing)) }
+    }
 }
 
 // Whether these two beats show the prop with one holder and then another, with no third between.
@@ -54,11 +88,17 @@ pub spec fn does(beat: Beat, who: Thing, action: Action) -> Bool {
   beat.subject == who and beat.action == action
 }
 
-spec fn is_visible(beat: Beat, thing: Thing) -> Bool {
+pub spec fn is_visible(beat: Beat, thing: Thing) -> Bool {
   beat.subject == thing
     or (thing == :microphone and beat.has_microphone)
     or (thing == :ring and beat.prop == :ring)
     or (thing == :rose and beat.prop == :rose)
+}
+
+pub spec fn enters(screen: [Beat], at: Size, thing: Thing) -> Bool {
+  require at < screen.size
+
+  is_visible(screen[at], thing) and every before in 0..at { not is_visible(screen[before], thing) }
 }
 
 spec fn draws_the_eye(beat: Beat, thing: Thing) -> Bool {

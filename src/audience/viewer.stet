@@ -1,7 +1,9 @@
 // All that the viewer believes after a screening, in the order that she tells it.
 pub module
 
-import ./evidence { does, justifies, shows_handover }
+import ./evidence {
+  does, enters, is_of_action, is_of_prop, is_visible, justifies, shows_handover, takes_in,
+}
 import ./film { Beat, Thing }
 import ./reasons { are_grounds, is_warranted }
 import ./story { Conclusion, Verdict }
@@ -45,6 +47,15 @@ pub fn beliefs_from(screen: [Beat]) -> List<Belief> {
   claim every verdict: Verdict {
     if is_warranted(verdict, noticed) {
       result.any(belief => belief is :conclusion(found) and found.verdict == verdict)
+    }
+  }
+
+  // She leaves nothing out of the retelling.
+  claim every seen in noticed {
+    match seen.idea {
+      :appears(_) => result.any(belief => belief is :cast(entrances) and entrances.has(seen))
+      :holds(_, _) | :seems_guilty(_) => true
+      else => result.has(:event(seen))
     }
   }
 
@@ -93,6 +104,38 @@ pub fn Belief.mentions(self, thing: Thing) -> Bool {
 }
 
 // The lemmas below say what mustn't happen in terms of the film itself, whatever her rules are.
+
+// She knows of a thing just when it's on the screen.
+pub proof fn knows_just_what_is_shown(screen: [Beat], thing: Thing) {
+  require watching.watch(screen) returns _
+  claim beliefs_from(screen).any(belief => belief.mentions(thing))
+    == screen.any(beat => is_visible(beat, thing))
+
+  if screen.find_where(beat => is_visible(beat, thing)) is some(at) {
+    prove enters(screen, at, thing)
+    prove takes_in(screen, at, watching.watch(screen))
+  }
+}
+
+// No look, line, feeling or answer goes unreported.
+pub proof fn no_action_missed(screen: [Beat], at: Size) {
+  require watching.watch(screen) returns _
+  require at < screen.size, screen[at].action is not none
+  claim beliefs_from(screen).any(belief => belief is :event(seen) and is_of_action(seen, at))
+}
+
+// If both positions of a prop are on the screen, she does report that it changed hands.
+pub proof fn no_handover_missed(screen: [Beat], seen: Impression) {
+  require watching.watch(screen) returns _
+  require seen.idea is :passes(giver, prop, taker)
+    and shows_handover(screen, seen, giver, prop, taker)
+  claim beliefs_from(screen).has(:event(seen))
+
+  prove takes_in(screen, seen.later, watching.watch(screen))
+  prove every other in watching.watch(screen) {
+    if is_of_prop(other, seen.later) { other == seen }
+  }
+}
 
 // A theft cites the ring with the victim and then with the thief, and the thief's own guilty face.
 pub proof fn no_theft_unseen(screen: [Beat], found: Conclusion) {

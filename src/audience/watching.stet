@@ -1,7 +1,7 @@
 // What the viewer makes of the beats as they go by. Her only input is what's on the screen.
 pub module
 
-import ./evidence { justifies }
+import ./evidence { enters, justifies, moment, takes_in }
 import ./film { Beat, Feeling, Line, Prop, Reply, Thing }
 
 pub data Asked { asker: Thing, line: Line }
@@ -23,23 +23,47 @@ pub data Impression { idea: Idea, earlier: Size, later: Size }
 
 pub fn watch(screen: [Beat]) -> List<Impression> {
   claim every seen in result { justifies(screen, seen) }
+  claim every at in 0..screen.size { takes_in(screen, at, result) }
 
   var impressions = List<Impression>()
   for at in 0..screen.size {
-    for thing in Thing.all {
-      if screen[at].shows(thing) and not screen[..at].any(beat => beat.shows(thing)) {
-        impressions.push(alone(:appears(thing), at))
-      }
-    }
+    invariant every seen in impressions { moment(seen) < at }
+    invariant every done in 0..at { takes_in(screen, done, impressions) }
 
-    if follow_prop(screen, at) is some(impression) { impressions.push(impression) }
-    if read_action(screen, at) is some(impression) { impressions.push(impression) }
-    if screen[at].action == :feel(:guilt) {
-      impressions.push(alone(:seems_guilty(screen[at].subject), at))
-    }
+    impressions += notice(screen, at)
   }
 
   impressions
+}
+
+fn notice(screen: [Beat], at: Size) -> List<Impression> {
+  require at < screen.size
+  claim every seen in result { justifies(screen, seen) and moment(seen) == at }
+  claim takes_in(screen, at, result)
+
+  var impressions = newcomers(screen, at)
+  if follow_prop(screen, at) is some(impression) { impressions.push(impression) }
+  if read_action(screen, at) is some(impression) { impressions.push(impression) }
+  if screen[at].action == :feel(:guilt) {
+    impressions.push(alone(:seems_guilty(screen[at].subject), at))
+  }
+
+  impressions
+}
+
+fn newcomers(screen: [Beat], at: Size) -> List<Impression> {
+  require at < screen.size
+  claim every seen in result {
+    justifies(screen, seen) and seen.later == at and seen.idea is :appears(_)
+  }
+
+  claim every thing: Thing {
+    if enters(screen, at, thing) { result.any(seen => seen.idea == :appears(thing)) }
+  }
+
+  Thing.all
+    .filter(thing => screen[at].shows(thing) and not screen[..at].any(beat => beat.shows(thing)))
+    .map(thing => alone(:appears(thing), at))
 }
 
 fn alone(idea: Idea, at: Size) -> Impression { Impression { idea, earlier: at, later: at } }
