@@ -1,7 +1,12 @@
 // Saving the Love Scene. This is the only module that reads or prints.
 import cli
 import io
+import ./audience/voice
+import ./screening { Screening }
 import ./session { Session }
+
+// No belief is put into words except with its shots.
+claim never uses voice.tell except [Screening.report]
 
 // Splice flawed takes into a love scene, then question the test viewer.
 data Options {}

@@ -14,6 +14,15 @@ test "what isn't footage is refused" {
 expect parse([]) fails :nothing_named
 expect parse(["1", "1a"]) fails :repeated(0)
 
+test "any two beats, side by side, read back as just those two" {
+  for first in 0..footage.entries.size {
+    for second in 0..footage.entries.size {
+      pair = strip_of([first, second])
+      expect named(format(pair.ids)).ids == pair.ids
+    }
+  }
+}
+
 test "a strip's name reads back as that strip" (first: BeatId, rest: List<BeatId>) {
   piece = strip_of([first] + rest)
   expect named(format(piece.ids)).ids == piece.ids

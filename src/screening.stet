@@ -10,10 +10,16 @@ import ./page { paragraph }
 import ./strip { Strip }
 
 pub type Screening { pub readonly cut: Strip, pub readonly beliefs: List<Belief> }
+  claim @beliefs == viewer.beliefs_from(@cut.project())
+  claim every belief in @beliefs { viewer.is_founded(belief, @cut.project()) }
+
+// Whether this is one of the beats that gave her an impression on which the belief rests.
+spec fn is_cause(id: BeatId, belief: Belief, cut: Strip) -> Bool {
+  belief.grounds().any(seen => cut.ids.get(seen.earlier) == id or cut.ids.get(seen.later) == id)
+}
 
 pub fn Screening.new(take cut: Strip) -> Screening {
   claim result.cut == old cut
-  claim every belief in result.beliefs { viewer.is_founded(belief, result.cut.project()) }
 
   beliefs = viewer.beliefs_from(cut.project())
   Screening { cut, beliefs }
@@ -32,8 +38,12 @@ pub fn Screening.verdicts(self) -> List<story.Verdict> {
 }
 
 fn Screening.sources(self, belief: Belief) -> List<BeatId> {
+  claim result == @cut.ids.filter(id => is_cause(id, belief, @cut))
+
   var ids = List<BeatId>()
   for at, id in @cut.ids {
+    invariant ids == @cut.ids[..at].filter(done => is_cause(done, belief, @cut))
+
     if belief.cites(at) { ids.push(id) }
   }
 
@@ -43,10 +53,15 @@ fn Screening.sources(self, belief: Belief) -> List<BeatId> {
 // Every belief is printed through here, so that each has its number and its shots.
 pub fn Screening.report(self, index: Size) -> List<Text> {
   require index < @beliefs.size
+  spec causes = @cut.ids.filter(id => is_cause(id, @beliefs[index], @cut))
+  claim causes.size > 0
+  claim result == page.cited(voice.tell(@beliefs[index]), notation.format(causes), number(index))
 
   belief = @beliefs[index]
-  page.cited(voice.tell(belief), notation.format(@sources(belief)), "{index + 1}. ".pad_start(5))
+  page.cited(voice.tell(belief), notation.format(@sources(belief)), number(index))
 }
+
+fn number(index: Size) -> Text { "{index + 1}. ".pad_start(5) }
 
 fn Screening.report_where(self, is_wanted: fn(Belief) -> Bool) -> List<Text> {
   var lines = List<Text>()
@@ -74,33 +89,41 @@ pub fn Screening.retell(self) -> List<Text> {
 pub fn Screening.explain(self, index: Size) -> List<Text> {
   require index < @beliefs.size
 
-  var lines = @report(index)
-  match @beliefs[index] {
-    :event(seen) => lines += @exhibit(seen, voice.reason_for_idea(seen.idea))
-    :cast(entrances) => for seen in entrances {
-      lines += @exhibit(seen, voice.tell_idea(seen.idea))
-    }
-    :conclusion(conclusion) => {
-      lines += paragraph(voice.reason_for_relation(conclusion.verdict.relation), "     ")
-      for seen in conclusion.grounds {
-        doubt = if story.warmth(seen.idea) < 0 and conclusion.verdict.relation == :loves {
-          " That did give me pause."
-        } else {
-          ""
-        }
-
-        lines += @exhibit(
-          seen,
-          "{voice.tell_idea(seen.idea)} {voice.reason_for_idea(seen.idea)}{doubt}",
-        )
-      }
-    }
+  // She lists every beat that caused the belief, and no other.
+  claim before listing.beat_line(id, _) { is_cause(id, @beliefs[index], @cut) }
+  claim every id in @cut.ids {
+    if is_cause(id, @beliefs[index], @cut) { result.has(listing.beat_line(id, "   ")) }
   }
 
+  claim @report(index).is_prefix_of(result)
+
+  belief = @beliefs[index]
+  var lines = @report(index)
+  if belief is :conclusion(found) {
+    lines += paragraph(voice.reason_for_relation(found.verdict.relation), "     ")
+  }
+
+  for seen in belief.grounds() { lines += @exhibit(seen, remark_on(seen, belief)) }
   lines
 }
 
+fn remark_on(seen: Impression, belief: Belief) -> Text {
+  match belief {
+    :event(_) => voice.reason_for_idea(seen.idea)
+    :cast(_) => voice.tell_idea(seen.idea)
+    :conclusion(found) => {
+      is_against = story.warmth(seen.idea) < 0 and found.verdict.relation == :loves
+      doubt = if is_against { " That did give me pause." } else { "" }
+      "{voice.tell_idea(seen.idea)} {voice.reason_for_idea(seen.idea)}{doubt}"
+    }
+  }
+}
+
 fn Screening.exhibit(self, seen: Impression, remark: Str) -> List<Text> {
+  require seen.earlier < @cut.ids.size, seen.later < @cut.ids.size
+  claim result.has(listing.beat_line(@cut.ids[seen.earlier], "   "))
+  claim result.has(listing.beat_line(@cut.ids[seen.later], "   "))
+
   var lines = paragraph(remark, "   - ")
   lines.push(listing.beat_line(@cut.ids[seen.earlier], "   "))
   if seen.later != seen.earlier { lines.push(listing.beat_line(@cut.ids[seen.later], "   ")) }

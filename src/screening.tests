@@ -94,6 +94,15 @@ test "whatever she names is in the shots that she cites" (ids: List<BeatId>) {
   }
 }
 
+test "why lists just the beats that the belief cites" (ids: List<BeatId>) {
+  screening = Screening(strip_of(ids))
+  for index, belief in screening.beliefs {
+    lines = screening.explain(index)
+    expect screening.cut.ids.filter(id => lines.has(listing.beat_line(id, "   ")))
+      == screening.sources(belief)
+  }
+}
+
 test "the whole bin, in any order, is retold within the page and with sources" (seed: u64) {
   var ids = List<BeatId>(), rng = random.new(seed)
   for id in 0..footage.entries.size { ids.push(id) }

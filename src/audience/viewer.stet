@@ -80,7 +80,18 @@ fn is_event(seen: Impression, before: [Impression]) -> Bool {
   }
 }
 
+// Whether the belief rests on this impression.
+pub spec fn rests_on(belief: Belief, seen: Impression) -> Bool {
+  match belief {
+    :cast(entrances) => entrances.has(seen)
+    :event(own) => own == seen
+    :conclusion(conclusion) => conclusion.grounds.has(seen)
+  }
+}
+
 pub fn Belief.grounds(self) -> List<Impression> {
+  claim every seen: Impression { result.has(seen) == rests_on(self, seen) }
+
   match self {
     :cast(entrances) => entrances
     :event(seen) => [seen]
