@@ -1,4 +1,5 @@
 // Runs a cut for the viewer, and sets what she says beside the editor's names for the shots.
+import ./audience/question { Question }
 import ./audience/story
 import ./audience/viewer { Belief }
 import ./audience/voice
@@ -55,13 +56,13 @@ pub fn Screening.report(self, index: Size) -> List<Text> {
   require index < @beliefs.size
   spec causes = @cut.ids.filter(id => is_cause(id, @beliefs[index], @cut))
   claim causes.size > 0
-  claim result == page.cited(voice.tell(@beliefs[index]), notation.format(causes), number(index))
+  claim result == page.cited(voice.tell(@beliefs[index]), notation.format(causes), marker(index))
 
   belief = @beliefs[index]
-  page.cited(voice.tell(belief), notation.format(@sources(belief)), number(index))
+  page.cited(voice.tell(belief), notation.format(@sources(belief)), marker(index))
 }
 
-fn number(index: Size) -> Text { "{index + 1}. ".pad_start(5) }
+fn marker(index: Size) -> Text { "{index + 1}. ".pad_start(5) }
 
 fn Screening.report_where(self, is_wanted: fn(Belief) -> Bool) -> List<Text> {
   var lines = List<Text>()
@@ -84,6 +85,25 @@ pub fn Screening.retell(self) -> List<Text> {
 
   var lines: List<Text> = ["\"Now, let me see.\""]
   lines + events + ["{upshot}"] + conclusions
+}
+
+pub fn Screening.reply(self, asked: Question, wants_reasons: Bool) -> List<Text> {
+  answer = asked.answer(@beliefs)
+  var lines = List<Text>()
+  if answer.remark is some(remark) { lines.push("\"{remark}\"") }
+  for index in answer.beliefs {
+    lines += if wants_reasons { @explain(index) } else { @report(index) }
+  }
+
+  lines
+}
+
+// Explains the belief that the editor chose by its number, counting from 1.
+pub fn Screening.why(self, chosen: Int?) -> List<Text> {
+  count = @beliefs.size
+  if count == 0 { return @retell() }
+  if chosen is some(number) and 1 <= number <= count { return @explain(number - 1) }
+  ["\"Why what, dear?\" Give the number of one of her beliefs, from 1 to {count}."]
 }
 
 pub fn Screening.explain(self, index: Size) -> List<Text> {

@@ -9,6 +9,7 @@ import ./screening { Screening }
 import ./strip { Strip }
 
 const rough_cut = "1a 3a-b 1b 3c 4a-b 9b 6a"
+const lights_up = "The lights come up. Mrs. Pym puts down her knitting."
 
 const help = """
   Footage is named by shot (3), by beat (3b) or by a run of beats (3a-c).
@@ -64,6 +65,29 @@ pub fn Session.opening(self) -> List<Text> {
 }
 
 pub fn Session.respond(edit self, line: Str) -> List<Text> {
+  // What she says depends on the cut as it stands, and never on how it was reached.
+  spec seen = Screening(old @cut)
+  claim if command.parse(line) returns meant {
+    match (meant, old @last_question) {
+      (:ask(asked, wants_reasons), _) => result == seen.reply(asked, wants_reasons)
+      (:why(none), some(asked)) => result == seen.reply(asked, true)
+      (:why(number), _) => result == seen.why(number)
+      (:screen, _) => (paragraph(lights_up) + seen.retell()).is_prefix_of(result)
+      else => true
+    }
+  }
+
+  // All that she keeps is the editor's last question, which no footage can get into.
+  claim if command.parse(line) returns meant {
+    @last_question == match meant {
+      :ask(asked, _) => some(asked)
+      :screen => none
+      else => old @last_question
+    }
+  } else {
+    @last_question == old @last_question
+  }
+
   meant = command.parse(line) catch mistake { return paragraph(mistake.message()) }
   @obey(meant)
 }
@@ -95,33 +119,18 @@ fn Session.obey(edit self, meant: Command) -> List<Text> {
 fn Session.screen(edit self) -> List<Text> {
   @last_question = none
   screening = Screening(@cut)
-  paragraph("The lights come up. Mrs. Pym puts down her knitting.")
-    + screening.retell()
-    + [""]
-    + @desk.review(screening)
+  paragraph(lights_up) + screening.retell() + [""] + @desk.review(screening)
 }
 
 // No screening is kept from one line to the next, so she can't remember an earlier cut.
 fn Session.ask(edit self, asked: Question, wants_reasons: Bool) -> List<Text> {
   @last_question = asked
-  screening = Screening(@cut)
-  answer = asked.answer(screening.beliefs)
-  var lines = List<Text>()
-  if answer.remark is some(remark) { lines.push("\"{remark}\"") }
-  for index in answer.beliefs {
-    lines += if wants_reasons { screening.explain(index) } else { screening.report(index) }
-  }
-
-  lines
+  Screening(@cut).reply(asked, wants_reasons)
 }
 
 fn Session.why(edit self, number: Int?) -> List<Text> {
   if number is none and @last_question is some(asked) { return @ask(asked, true) }
-  screening = Screening(@cut)
-  count = screening.beliefs.size
-  if count == 0 { return screening.retell() }
-  if number is some(chosen) and 1 <= chosen <= count { return screening.explain(chosen - 1) }
-  ["\"Why what, dear?\" Give the number of one of her beliefs, from 1 to {count}."]
+  Screening(@cut).why(number)
 }
 
 fn Session.apply(edit self, change: Edit) -> List<Text> {

@@ -1,4 +1,6 @@
-import ./helpers { solutions }
+import ./audience/film { Thing }
+import ./footage { BeatId }
+import ./helpers { solutions, strip_of }
 
 // Types each line into a new game, and returns the last reply on one line.
 fn reply(lines: [Str]) -> Text {
@@ -57,6 +59,38 @@ test "a bare why follows up the last question, about the cut as it now stands" {
   expect reply([asked, "why?"]) == reply(["why does she love the microphone?"])
   expect reply([asked, "why?"]).contains("People look at whatever comes next. 1b She lifts")
   expect not reply([asked, "drop 3c", "why?"]).contains("microphone")
+}
+
+// Whatever she says about the cut, in answer to each kind of question.
+fn testimony(edit game: Session) -> List<Text> {
+  var lines = List<Text>()
+  for thing in Thing.all { lines += game.respond("tell me about the {thing.name}") }
+  for line in "who loves whom,why,who has the ring,why,are they engaged,why 1,why 2,why 5".split(
+    ','
+  ) {
+    lines += game.respond(line)
+  }
+
+  retelling = game.respond("screen")
+  lines + retelling[..retelling.find("") else panic("no marks")]
+}
+
+test "she says the same of a cut, however it was reached" (
+  kept: BeatId,
+  rest: List<BeatId>,
+  earlier: List<BeatId>,
+) {
+  cut = notation.format(strip_of([kept] + rest).ids)
+  var fresh = Session(), used = Session()
+  _ = fresh.respond("order {cut}")
+
+  _ = used.respond("add {notation.format(strip_of(earlier).ids)}")
+  _ = testimony(edit used)
+  _ = used.respond("order {cut}")
+  _ = used.respond("add 3 9 12 first")
+  _ = used.respond("screen")
+  if used.cut != fresh.cut { _ = used.respond("undo") }
+  expect testimony(edit used) == testimony(edit fresh)
 }
 
 test "a job is done by screening it, and brings up the first one left" {

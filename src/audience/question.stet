@@ -95,6 +95,13 @@ fn find_topic(words: [Text], named: [Thing]) -> (Topic, Size)? {
 }
 
 pub fn Question.answer(self, beliefs: [Belief]) -> Answer {
+  claim every index in result.beliefs { index < beliefs.size }
+
+  // A leading question, about something that she never saw, gets no beliefs out of her.
+  claim if @named.any(thing => not beliefs.any(belief => belief.mentions(thing))) {
+    result.beliefs.is_empty()
+  }
+
   for thing in @named {
     if not beliefs.any(belief => belief.mentions(thing)) {
       return Answer { remark: "What {thing.name}? I saw no {thing.name}.", beliefs: [] }
