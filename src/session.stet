@@ -64,6 +64,10 @@ pub fn Session.opening(self) -> List<Text> {
     + ["", "Type screen to try it on her, bin for more footage, or help for the commands."]
 }
 
+spec fn has_same_cuts(one: Session, other: Session) -> Bool {
+  one.cut == other.cut and one.earlier_cuts == other.earlier_cuts
+}
+
 pub fn Session.respond(edit self, line: Str) -> List<Text> {
   // What she says depends on the cut as it stands, and never on how it was reached.
   spec seen = Screening(old @cut)
@@ -86,6 +90,21 @@ pub fn Session.respond(edit self, line: Str) -> List<Text> {
     }
   } else {
     @last_question == old @last_question
+  }
+
+  // Only an edit or an undo changes the cut. An edit that's refused isn't even there to undo.
+  claim if command.parse(line) returns meant {
+    match meant {
+      :change(change) => if edited(old @cut, change) returns cut and cut != old @cut {
+        @cut == cut and @earlier_cuts == old @earlier_cuts + [old @cut]
+      } else {
+        has_same_cuts(self, old self)
+      }
+      :undo if not (old @earlier_cuts).is_empty() => @earlier_cuts + [@cut] == old @earlier_cuts
+      else => has_same_cuts(self, old self)
+    }
+  } else {
+    has_same_cuts(self, old self)
   }
 
   meant = command.parse(line) catch mistake { return paragraph(mistake.message()) }
@@ -151,6 +170,17 @@ fn Session.load(edit self, take cut: Strip) -> List<Text> {
 }
 
 fn edited(take cut: Strip, change: Edit) -> Strip {
+  // The footage that wasn't named is all still there, in its order.
+  claim if succeeds {
+    match change {
+      :splice(piece, _) => result.ids.filter(id => not piece.ids.has(id))
+        == (old cut).ids.filter(id => not piece.ids.has(id))
+      :remove(piece) => result.ids == (old cut).ids.filter(id => not piece.ids.has(id))
+      :trim(piece) => result.ids == (old cut).ids.filter(id => strip.survives_trim(id, piece))
+      :replace(piece) => result == piece
+    }
+  }
+
   match change {
     :splice(piece, spot) => cut.splice(piece, spot)
     :remove(piece) => cut.remove(piece)

@@ -34,12 +34,33 @@ pub fn Strip.splice(edit self, piece: Strip, spot: Spot) {
     == (spot is :before(anchor) | :after(anchor) and not others.any(id => anchor.ids.has(id)))
   claim if fails { @ids == old @ids }
   claim if succeeds {
-    any gap in 0..=others.size { @ids == others[..gap] + piece.ids + others[gap..] }
+    any gap in 0..=others.size {
+      is_at(spot, others, gap) and @ids == others[..gap] + piece.ids + others[gap..]
+    }
   }
+
+  claim @ids.filter(id => not piece.ids.has(id)) == others
 
   rest = @ids.filter(id => not piece.ids.has(id))
   at = position(rest, spot) else fail NotInStrip {}
   @ids = rest[..at] + piece.ids + rest[at..]
+  prove rest[..at].filter(id => not piece.ids.has(id)) == rest[..at]
+  prove rest[at..].filter(id => not piece.ids.has(id)) == rest[at..]
+  prove piece.ids.filter(id => not piece.ids.has(id)) == []
+}
+
+// Whether the gap before `ids[gap]` is the spot: next to the anchor, with all of it on one side.
+spec fn is_at(spot: Spot, ids: [BeatId], gap: Int) -> Bool {
+  match spot {
+    :first => gap == 0
+    :last => gap == ids.size
+    :before(anchor) => 0 <= gap < ids.size
+      and anchor.ids.has(ids[gap])
+      and every at in 0..gap { not anchor.ids.has(ids[at]) }
+    :after(anchor) => 0 < gap <= ids.size
+      and anchor.ids.has(ids[gap - 1])
+      and every at in gap..ids.size { not anchor.ids.has(ids[at]) }
+  }
 }
 
 fn position(ids: [BeatId], spot: Spot) -> Int? {
@@ -70,7 +91,7 @@ pub fn Strip.trim_to(edit self, piece: Strip) {
   @ids.retain(id => piece.ids.has(id) or not piece.has_shot_of(id))
 }
 
-spec fn survives_trim(id: BeatId, piece: Strip) -> Bool {
+pub spec fn survives_trim(id: BeatId, piece: Strip) -> Bool {
   piece.ids.has(id)
     or every kept in piece.ids { footage.entries[kept].shot != footage.entries[id].shot }
 }
