@@ -23,3 +23,19 @@ test "a near miss fails just the need that it misses" {
   expect unmet(1, each("3a-b 4a 6a", "1a 7b 3a 4a-b 6a")) == [:silence]
   expect unmet(5, "8a 3b 1a 3c 4a 5a 14b 2d") == [:at_most(7)]
 }
+
+test "a need is worded as what it asks for" {
+  (need, words): (Need, Str) = each(
+    (:concludes(:captain, :engaged_to, :heroine), "the captain is going to marry the heroine"),
+    (:concludes(:heroine, :refused, :captain), "the heroine turns down the captain"),
+    (:concludes(:butler, :jealous_of, :captain), "the butler is jealous of the captain"),
+    (:concludes(:butler, :robbed, :heroine), "the butler steals the ring from the heroine"),
+    (:loves_only(:butler, :soup), "the butler loves the soup, and no other"),
+    (
+      :travels(:rose, [:butler, :heroine]),
+      "the rose goes from butler to heroine, and nowhere else",
+    ),
+    (:at_most(7), "it runs for 7 beats or fewer"),
+  )
+  expect need.wording() == words
+}

@@ -51,3 +51,9 @@ test "the bin lists every beat under its shot, within a terminal's width" {
   expect lines.filter(line => line.contains("*"))
     == ["  *  1b  She lifts her eyes.                               looks ->"]
 }
+
+test "a cue points forward from a look or a line, and back from a feeling or an answer" {
+  actions: List<film.Action> = [:look, :say(:marry_me), :feel(:joy), :answer(:no)]
+  expect actions.map(action => cue(Beat { subject: :butler, action }))
+    == ["looks ->", "speaks ->", "<- joy", "<- answers"]
+}
