@@ -16,6 +16,7 @@ test "every job can be done, and no cut here does another's job" {
 
 test "a near miss fails just the need that it misses" {
   expect unmet(0, "3a-b 1b 3c 2b 4a-b 6a") == [:equipment_ignored]
+  expect unmet(0, "3a-b 1b 2a 3c 2b 4a-b 6a") == [:equipment_ignored]
   expect unmet(0, "3a-b 4a 6a") == [:proposal]
   expect unmet(0, "3a-b 1a 3c 2b 4a-b 9b 6a") == [:travels(:ring, [:captain, :heroine])]
   expect unmet(0, "3b 1a 3c 2b 4a-b 6a") == [:travels(:ring, [:captain, :heroine])]

@@ -26,3 +26,9 @@ pub fn cited(text: Str, sources: Str, marker: Str) -> List<Text> {
 
 expect cited("a".repeat(71), "1a 2b", "* ") == ["* " + "a".repeat(71), "  [1a 2b]"]
 expect paragraph("a".repeat(74) + " b c", "* ") == ["* " + "a".repeat(74) + " b", "  c"]
+
+test "a citation loses no word, however long it is" (words: u8, shots: u8) {
+  text = "she sighs ".repeat(words) + "again."
+  sources = "10a-b 3c ".repeat(shots) + "4a"
+  expect cited(text, sources, "  1. ").join(" ").words().list().join(" ") == "1. {text} [{sources}]"
+}

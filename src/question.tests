@@ -68,4 +68,21 @@ test "a leading question gets nothing from footage that was cut" {
     == ["I never saw it change hands.", "The heroine has the ring"]
 }
 
+test "she denies a handover only if she didn't see it" {
+  expect answer("Who has the rose?", "13a 3a 6b")
+    == ["The captain has the rose", "The rose passes from the captain to the heroine"]
+  expect answer("Who has the ring?", "13a 3a 6b")
+    == ["I never saw it change hands.", "The captain has the ring"]
+  expect answer("Who has the ring?", "6a 9b-c").last()
+    == "The butler stole the ring from the heroine"
+}
+
+test "a question about the wedding hears of a refusal or an intruder" {
+  expect answer("Are they engaged?", "3c 5a 10b") == [
+    "The captain proposes to the heroine",
+    "The heroine has turned the captain down",
+    "The butler answered the captain's proposal, but it was put to another",
+  ]
+}
+
 expect parse(["nice", "weather"]) is none

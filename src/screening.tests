@@ -61,6 +61,18 @@ test "a conclusion cites its own shots, whatever else is in the cut" {
   expect shots_cited(each(scene, "{aside} {scene}", "{scene} {aside}"), words) == shots
 }
 
+test "she says who has each prop when she first sees it, and then only when it moves" {
+  expect Screening(named("3a 6b-c 6a 13a"))
+      .ideas()
+      .filter(idea => idea is :holds(_, _) | :passes(_, _, _))
+    == [
+      :holds(:captain, :ring),
+      :holds(:heroine, :rose),
+      :passes(:captain, :ring, :heroine),
+      :passes(:heroine, :rose, :captain),
+    ]
+}
+
 test "a theft cites the guilty face, and not whatever came before it" {
   screening = Screening(named("6a 9b 11a 9c"))
   expect screening.report(3) == ["  4. The butler feels guilty about the soup. [11a 9c]"]
@@ -108,10 +120,16 @@ test "the whole bin, in any order, is retold within the page and with sources" (
   for id in 0..footage.entries.size { ids.push(id) }
   rng.shuffle(edit ids)
   screening = Screening(strip_of(ids))
+  var reports = List<Text>()
   for index, belief in screening.beliefs {
     lines = screening.report(index)
+    reports += lines
     expect lines.all(line => line.size < 80)
     printed = lines.join(" ").cut('[').1 else panic("no sources")
     expect named(printed.trim_suffix("]")).ids == screening.sources(belief)
   }
+
+  // Apart from her remarks, a retelling and the widest question both give every belief in full.
+  expect screening.retell().filter(line => not line.starts_with("\"")) == reports
+  expect screening.reply(Question { topic: :anything, named: [] }, false) == reports
 }

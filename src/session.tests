@@ -23,6 +23,24 @@ test "cut and bin take footage too" {
     == "2a A clapperboard snaps shut. 14a The ring glitters on black velvet."
 }
 
+test "a command's other names do the same" {
+  (other, usual) = each(
+    ("remove 3a", "drop 3a"),
+    ("move 7", "add 7"),
+    ("show 7", "bin 7"),
+    ("shots", "bin"),
+    ("takes", "bin"),
+    ("list", "cut"),
+    ("show", "cut"),
+    ("play", "screen"),
+    ("retell", "screen"),
+    ("exit", "quit"),
+    ("help me", "help"),
+  )
+  expect reply([other]) == reply([usual])
+  expect not reply([usual]).contains("I don't follow")
+}
+
 test "undo skips the edits that did nothing" {
   expect reply(["order 1", "drop 1a", "drop 1a", "add 1c", "undo"]) == "Your cut (3 beats): 1a-c"
   expect reply(["clear", "undo", "undo"]) == "There's nothing to undo."
