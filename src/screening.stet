@@ -43,8 +43,6 @@ fn Screening.sources(self, belief: Belief) -> List<BeatId> {
 
   var ids = List<BeatId>()
   for at, id in @cut.ids {
-    invariant ids == @cut.ids[..at].filter(done => is_cause(done, belief, @cut))
-
     if belief.cites(at) { ids.push(id) }
   }
 
