@@ -27,27 +27,58 @@ it, `screen` runs the cut for her, and `help` has the rest. Anything else is tak
     "What ring? I saw no ring."
 
 ## What's proved
-For every cut:
-- Each of her beliefs rests on at least one beat, and every beat that it rests on is in the cut and
-  shows what she took it to show.
-- When she reports a look or a line, it's aimed at the next thing on the screen other than that
-  person. A feeling is about the last such thing, and an answer is to the last question from someone
-  else.
-- She reports a prop changing hands only if the cut shows it with one holder, and next with the other.
-- A conclusion about two parties, such as love or theft, rests on something that she saw link them.
+These hold for every cut. The numbers are those of the rules in NOTES.md.
+
+**She knows only your cut (1).**
+- Her retelling, her answers and `why` depend only on the cut as it stands and on what you ask,
+  however the cut was reached. All that she keeps is your last question, for a bare `why`.
+- She has a belief about a person or a thing just when it's on the screen. A question that she takes
+  to name anything else gets no beliefs out of her.
+
+**Each belief points to its causes (2).**
+- It rests on at least one beat, and every beat that it rests on is in the cut and shows what she
+  took it to show.
+- She concludes love, an engagement, a refusal, butting in, jealousy or theft just when the rules in
+  NOTES.md call for it, with the weights given there. A conclusion rests on what its rule needs, and
+  on nothing else. For a love, that's every sign for or against it.
+- The shots cited beside a belief, and the beats that `why` lists, are just those that it rests on.
+  This proof stops at the list of beats: writing out their names is only tested.
+- She never has anyone marry a suitor whom she says they've turned down.
+
+**A prop changes hands only in the edit (3).**
+- She believes in a handover just when the cut shows the prop with one holder, and next with another.
+- A theft cites both positions of the ring, and the thief's own guilty face then or later. An
+  engagement cites either a proposal and a later yes, or both positions of the ring. A love that
+  counts a gift of the rose cites both of its positions.
+
+**People look forward and react back (4).**
+- A look or a line is aimed at the next thing on the screen other than that person. A feeling is
+  about the last such thing, and an answer is to the last question from someone else.
+- She misses no look, line, feeling or answer, and counts none twice.
+
+**An edit changes only what it names (5).**
 - No beat is in the cut twice. A splice, a drop or a trim leaves the other footage in its order, and
-  one that's refused changes nothing.
+  one that's refused changes nothing. A splice lands at the spot that it's given.
+- Nothing but an edit or `undo` changes the cut, and `undo` brings back the cut from before the last
+  edit that changed it.
+
+The proofs start from a line that has been read as a command, and from the beats as `footage` logs
+them. They cover the calls that return, so they don't rule out a panic. Indexes and arithmetic that
+the compiler doesn't prove safe are checked at run time.
 
 ## What's only tested
-- That she misses nothing, and which conclusions she draws from what she saw.
-- Her wording, the shot names printed beside it, and how she understands a question.
-- Reading commands, where a splice lands, and undo.
-- That each job can be done, and that the game can be played to its end.
-
-Indexes and arithmetic that the compiler doesn't prove safe are checked at run time.
+- Reading a line: which command it is, which footage it names and what a question asks. Also that an
+  edit which can be made is handed on as you typed it.
+- That each beat shows what its description says.
+- Which of her beliefs answer a question, and her remarks, such as "I never saw it change hands."
+- That she says who has a prop when she first sees it.
+- Her wording, the spelling of shot names and the wrapping of lines, and that every belief in a
+  retelling or an answer gets printed.
+- That each job can be done (6), how jobs are marked, and that the game can be played to its end.
 
 ## The code
-`footage`, `strip` and `notation` are the editor's side. `audience/` is the viewer's. It's given only
-the beats on the screen, and the compiler refuses it any import from the editor's side, which is why
-its tests are outside it. `audience/evidence` states what her beliefs are proved against.
-`screening` joins the two sides, and `session` turns each line into a reply.
+`footage`, `strip` and `notation` are the editor's side. `audience/` is the viewer's. It's given
+only the beats on the screen, and the compiler refuses it any import from the editor's side, so the
+tests that run real footage for her are outside it. There, `evidence` and `reasons` state what her
+beliefs are proved against. `screening` joins the two sides, and `session` turns each line into a
+reply.

@@ -50,7 +50,7 @@ pub fn beliefs_from(screen: [Beat]) -> List<Belief> {
     }
   }
 
-  // She leaves nothing out of the retelling.
+  // Every entrance, action and handover becomes a belief.
   claim every seen in noticed {
     match seen.idea {
       :appears(_) => result.any(belief => belief is :cast(entrances) and entrances.has(seen))
