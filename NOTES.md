@@ -22,7 +22,8 @@
   look, sorrow or asking to be carried counts 1. Boredom takes away 2, and disgust, anger or a no to
   a proposal takes away 3.
 - Only the last answer to a proposal makes an engagement or a refusal, and only from the one that it
-  was put to. Anyone else who answers has butted in. Every answer counts for or against love.
+  was put to. Anyone else who answers has butted in. Every answer to a proposal is a sign for or
+  against love.
 - Two who love each other are engaged without words if the ring's last move is between them, unless
   the taker's last answer to the giver's proposal was no, or the giver has answered the taker's.
 - Anger at someone who loves, or is loved by, one's own beloved is jealousy.

@@ -46,7 +46,7 @@ These hold for every cut. The numbers are those of the rules in NOTES.md.
 - She never has anyone marry a suitor whom she says they've turned down.
 
 **A prop changes hands only in the edit (3).**
-- She believes in a handover just when the cut shows the prop with one holder, and next with another.
+- She believes in a handover just when the cut shows the prop with one holder and next with another.
 - A theft cites both positions of the ring, and the thief's own guilty face then or later. An
   engagement cites either a proposal and a later yes, or both positions of the ring. A love that
   counts a gift of the rose cites both of its positions.
