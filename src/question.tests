@@ -63,7 +63,10 @@ test "a roundabout question gets the same answer as a plain one" {
 }
 
 test "a leading question gets nothing from footage that was cut" {
-  expect answer("Does she love the dog?") == ["What spaniel? I saw no spaniel."]
+  expect answer("Does she love the spaniel?") == ["What spaniel? I saw no spaniel."]
+  expect answer("Does she love the dog?") == ["What dog? I saw no dog."]
+  expect answer("Did you see a flower?") == ["What flower? I saw no flower."]
+  expect answer("Does he love her?", "1a 10a") == ["Whom do you mean by 'he', dear?"]
   expect answer("Did he give her the ring?", "3b 6a")
     == ["I never saw it change hands.", "The heroine has the ring"]
 }
