@@ -1,7 +1,9 @@
+import ./audience/film { Thing }
 import ./audience/question { parse }
 import ./audience/voice
 import ./command
-import ./helpers { named }
+import ./footage { BeatId }
+import ./helpers { named, strip_of }
 import ./screening { Screening }
 
 // Her remark, and then the first sentence of each belief that she gives.
@@ -69,6 +71,24 @@ test "a leading question gets nothing from footage that was cut" {
   expect answer("Does he love her?", "1a 10a") == ["Whom do you mean by 'he', dear?"]
   expect answer("Did he give her the ring?", "3b 6a")
     == ["I never saw it change hands.", "The heroine has the ring"]
+}
+
+const nouns = "heroine she her woman lady girl captain he him hero suitor butler servant spaniel "
+  + "dog soup bowl ring rose flower microphone mic mike boom clapperboard clapper slate"
+
+test "she names only what she has seen, or what the editor has just said" (ids: List<BeatId>) {
+  screened = Screening(strip_of(ids.first_items(6)))  // A short cut leaves plenty unseen.
+  screen = screened.cut.project()
+  for noun in nouns.words() {
+    for opening in ["did you see the", "who loves the", "who has the", "who stole the"] {
+      words = command.words_of("{opening} {noun}")
+      asked = parse(words) else panic("not a question")
+      for word in command.words_of(screened.reply(asked, false).join(" ")) {
+        thing = Thing.from_name(word) else continue
+        expect words.has(word) or screen.any(beat => beat.shows(thing))
+      }
+    }
+  }
 }
 
 test "she denies a handover only if she didn't see it" {
