@@ -8,11 +8,14 @@ import ./watching { Idea, Impression }
 
 pub type Topic = jealousy | theft | marriage | love | feeling | looking | speech | props | anything
 
+// A thing, and the editor's word for it. If she hasn't seen it, the word is all that she may use.
+pub data Name { thing: Thing, word: Text }
+
 // In "does the butler love the soup?", `who` is the butler and `whom` is the soup. `named` has
 // everything that the question mentions.
 pub data Question {
   topic: Topic,
-  named: List<Thing>,
+  named: List<Name>,
   who: Thing? = none,
   whom: Thing? = none,
   is_mutual: Bool = false,  // As in "are she and the butler in love?"
@@ -52,20 +55,22 @@ fn key_words(topic: Topic) -> Text {
   }
 }
 
-fn things_in(words: [Text]) -> List<Thing> {
-  var things = List<Thing>()
+fn names_in(words: [Text]) -> List<Name> {
+  var names = List<Name>()
   for at, word in words {
     is_possessive =
       word == "her" and words.get(at + 1) is some(next) and thing_called(next) is not none
-    if not is_possessive and thing_called(word) is some(thing) { things.push(thing) }
+    if not is_possessive and thing_called(word) is some(thing) { names.push(Name { thing, word }) }
   }
 
-  things
+  names
 }
 
+fn things_in(words: [Text]) -> List<Thing> { names_in(words).map(name => name.thing) }
+
 pub fn parse(words: [Text]) -> Question? {
-  named = things_in(words)
-  (topic, at) = find_topic(words, named) else {
+  named = names_in(words)
+  (topic, at) = find_topic(words) else {
     return if named.is_empty() { none } else { Question { topic: :anything, named } }
   }
 
@@ -82,8 +87,8 @@ pub fn parse(words: [Text]) -> Question? {
 
 // Returns the topic and the position of its key word. Earlier topics win, so that "does he look
 // angry?" is about a feeling.
-fn find_topic(words: [Text], named: [Thing]) -> (Topic, Size)? {
-  mentions_prop = Prop.all.any(prop => named.has(prop.thing))
+fn find_topic(words: [Text]) -> (Topic, Size)? {
+  mentions_prop = Prop.all.any(prop => things_in(words).has(prop.thing))
     or words.any(word => word is "hands" | "prop" | "props" | "holding")
   for topic in Topic.all {
     if topic == :props and not mentions_prop { continue }  // Its key words are too common.
@@ -98,13 +103,13 @@ pub fn Question.answer(self, beliefs: [Belief]) -> Answer {
   claim every index in result.beliefs { index < beliefs.size }
 
   // A leading question, about something that she never saw, gets no beliefs out of her.
-  claim if @named.any(thing => not beliefs.any(belief => belief.mentions(thing))) {
+  claim if @named.any(name => not beliefs.any(belief => belief.mentions(name.thing))) {
     result.beliefs.is_empty()
   }
 
-  for thing in @named {
-    if not beliefs.any(belief => belief.mentions(thing)) {
-      return Answer { remark: "What {thing.name}? I saw no {thing.name}.", beliefs: [] }
+  for name in @named {
+    if not beliefs.any(belief => belief.mentions(name.thing)) {
+      return Answer { remark: never_saw(name.word), beliefs: [] }
     }
   }
 
@@ -130,6 +135,13 @@ pub fn Question.answer(self, beliefs: [Belief]) -> Answer {
   }
 }
 
+fn never_saw(word: Str) -> Text {
+  if word is "she" | "her" | "he" | "him" { return "Whom do you mean by '{word}', dear?" }
+  "What {word}? I saw no {word}."
+}
+
+fn Question.names(self, thing: Thing) -> Bool { @named.any(name => name.thing == thing) }
+
 fn Question.find_answers(self, beliefs: [Belief]) -> List<Size> {
   var found = List<Size>()
   for index, belief in beliefs {
@@ -140,7 +152,7 @@ fn Question.find_answers(self, beliefs: [Belief]) -> List<Size> {
 }
 
 fn Question.is_answered_by(self, belief: Belief) -> Bool {
-  if @topic == :anything { return @named.all(thing => belief.mentions(thing)) }
+  if @topic == :anything { return @named.all(name => belief.mentions(name.thing)) }
   match belief {
     :cast(_) => false
     :event(seen) => @fits_idea(seen.idea)
@@ -155,7 +167,7 @@ fn Question.fits_idea(self, idea: Idea) -> Bool {
     (:speech, :says(_, _, _) | :answers(_, _, _)) => @runs(who, whom)
     (:marriage, :says(_, :marry_me, _)) => @joins(who, whom)
     (:props, :holds(_, prop) | :passes(_, prop, _)) =>
-      @named.has(prop.thing) or @named.all(thing => idea.mentions(thing))
+      @names(prop.thing) or @named.all(name => idea.mentions(name.thing))
     else => false
   }
 }
@@ -166,7 +178,7 @@ fn Question.fits_verdict(self, verdict: Verdict) -> Bool {
     :loves => @topic is :love | :feeling and @runs(who, whom)
     :jealous_of => @topic is :jealousy | :feeling and @runs(who, whom)
     :engaged_to | :refused | :intruded_on => @topic == :marriage and @joins(who, whom)
-    :robbed => @topic == :theft or (@topic == :props and @named.has(:ring))
+    :robbed => @topic == :theft or (@topic == :props and @names(:ring))
   }
 }
 
