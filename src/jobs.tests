@@ -25,6 +25,10 @@ test "a near miss fails just the need that it misses" {
   expect unmet(5, "8a 3b 1a 3c 4a 5a 14b 2d") == [:at_most(7)]
 }
 
+test "a couple are engaged whichever of them gave the ring" {
+  expect unmet(1, each("1a 7b 3a 4a 6a", "1a 7b 4a 6a 3a")) == []
+}
+
 test "a need is worded as what it asks for" {
   (need, words): (Need, Str) = each(
     (:concludes(:captain, :engaged_to, :heroine), "the captain is going to marry the heroine"),
