@@ -1,4 +1,7 @@
-import ./helpers { named, solutions }
+import random
+import ./audience/question
+import ./command
+import ./helpers { named, solutions, strip_of }
 
 fn unmet(job: Size, cut: Str) -> List<Need> {
   all[job].needs.filter(need => not need.is_met_by(Screening(named(cut))))
@@ -27,6 +30,37 @@ test "a near miss fails just the need that it misses" {
 
 test "a couple are engaged whichever of them gave the ring" {
   expect unmet(1, each("1a 7b 3a 4a 6a", "1a 7b 4a 6a 3a")) == []
+}
+
+// What a player would ask her to check a need, and the words in her reply that settle it.
+fn cross_examination(need: Need) -> (Text, Text)? {
+  :concludes(one, relation, other) = need else return none
+  (who, whom) = ("the {one.name}", "the {other.name}")
+  match relation {
+    :engaged_to => ("are {who} and {whom} engaged?", "is going to marry")
+    :refused => ("will {who} marry {whom}?", "{who} has turned {whom} down")
+    :jealous_of => ("is {who} jealous?", "{who} is jealous of {whom}")
+    :robbed => ("who is the thief?", "{who} stole the ring from {whom}")
+    :loves | :intruded_on => panic("no job needs this yet")
+  }
+}
+
+test "a mark agrees with what she says when she's asked" (seed: u64) {
+  var rng = random.new(seed)
+  for index, job in all {
+    for _ in 0..10 {
+      // A solution's own beats, in another order, often come near to doing the job.
+      var ids = copy named(solutions[index]).ids
+      rng.shuffle(edit ids)
+      screened = Screening(strip_of(ids))
+      for need in job.needs {
+        (line, words) = cross_examination(need) else continue
+        asked = question.parse(command.words_of(line)) else panic("not a question")
+        said = screened.reply(asked, false).join(" ").lower_ascii()
+        expect need.is_met_by(screened) == said.contains(words)
+      }
+    }
+  }
 }
 
 test "a need is worded as what it asks for" {
