@@ -31,6 +31,7 @@
   reacts to makes no difference, so a theft doesn't cite that shot.
 - The ring on its velvet is in nobody's hands, so it's neither end of a handover.
 - A question is about the cut as it stands, screened or not. Belief numbers last until the next edit.
+- A job that wants two people to marry takes their engagement whichever of them began it.
 - A job is marked only by `screen`. Jobs may be done in any order, and the cut carries over.
 - Nothing is saved. The list after "Your cut" can be typed back after `order`.
 - The prompt, which is the only part-line, appears only when the input is a terminal.

@@ -101,6 +101,8 @@ pub fn Need.is_met_by(self, screened: Screening) -> Bool {
   verdicts = screened.verdicts()
   match self {
     :concludes(who, relation, whom) => verdicts.has(Verdict { who, relation, whom })
+      // An engagement is the same whichever of the two began it.
+      or (relation == :engaged_to and verdicts.has(Verdict { who: whom, relation, whom: who }))
     :loves_only(who, whom) => verdicts
         .filter(found => found.who == who and found.relation == :loves)
         .map(love => love.whom)
