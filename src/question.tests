@@ -35,6 +35,14 @@ test "word order says which way love runs" {
   expect answer("Does the butler love her?") == ["I saw nothing of the kind."]
 }
 
+test "love is turned around by a passive, and not by the word by" {
+  hers = "The heroine is in love with the microphone"
+  his = "The captain is in love with the heroine"
+  expect answer(each("Does he love her by the end?", "By whom is she loved?")) == [his]
+  expect answer(each("Is the microphone loved?", "Has she loved anyone by then?")) == [hers]
+  expect answer("Is it true the captain loved her?") == [his]
+}
+
 test "each topic has its own beliefs" {
   expect answer("What is she looking at?") == ["The heroine looks at the microphone"]
   expect answer("Does the butler look guilty?") == ["The butler feels guilty about the heroine"]
