@@ -1,5 +1,7 @@
+import random
 import ./audience/film { Thing }
 import ./audience/question { parse }
+import ./audience/story { Verdict }
 import ./audience/voice
 import ./command
 import ./footage { BeatId }
@@ -8,7 +10,10 @@ import ./screening { Screening }
 
 // Her remark, and then the first sentence of each belief that she gives.
 fn answer(text: Str, cut: Str = "3a-b 1b 3c 4a-b 9b-c 6a") -> List<Text> {
-  screened = Screening(named(cut))
+  answer_after(Screening(named(cut)), text)
+}
+
+fn answer_after(screened: Screening, text: Str) -> List<Text> {
   asked = parse(command.words_of(text)) else panic("not a question")
   given = asked.answer(screened.beliefs)
   var sentences = List<Text>()
@@ -41,6 +46,53 @@ test "love is turned around by a passive, and not by the word by" {
   expect answer(each("Does he love her by the end?", "By whom is she loved?")) == [his]
   expect answer(each("Is the microphone loved?", "Has she loved anyone by then?")) == [hers]
   expect answer("Is it true the captain loved her?") == [his]
+}
+
+// Puts two names in place of the 1 and the 2 in a form of words.
+fn filled_in(form: Str, one: Thing, other: Thing) -> Text {
+  form.replace("1", "the {one.name}").replace("2", "the {other.name}")
+}
+
+// The whole bin, in a drawn order. She sees everything, and nearly always a few loves.
+fn shuffled_bin(seed: u64) -> Screening {
+  var ids = List.filled_by(footage.entries.size, id => BeatId(id)), rng = random.new(seed)
+  rng.shuffle(edit ids)
+  Screening(strip_of(ids))
+}
+
+// Her sentence for each love that she believes in, out of those that are wanted.
+fn loves(screened: Screening, is_wanted: fn(Verdict) -> Bool) -> List<Text> {
+  screened.verdicts()
+    .filter(found => found.relation == :loves and is_wanted(found))
+    .map(love => "The {love.who.name} is in love with the {love.whom.name}")
+}
+
+// She must give just the beliefs that are due, and may deny it only if there are none.
+fn is_right(given: [Text], due: [Text]) -> Bool {
+  if not due.is_empty() { return given == due }
+  given[0] is "I saw nothing of the kind." | "I didn't see that, but I'll tell you what I did see."
+}
+
+test "she tells who loves whom, in the active or the passive" (seed: u64) {
+  screened = shuffled_bin(seed)
+  for one in Thing.all {
+    for form in ["who does 1 love", "who is loved by 1", "who has 1 loved by the end"] {
+      due = loves(screened, love => love.who == one)
+      expect is_right(answer_after(screened, filled_in(form, one, one)), due)
+    }
+
+    for form in ["who loves 1", "is 1 loved", "by whom is 1 loved", "who's 1 loved by"] {
+      due = loves(screened, love => love.whom == one)
+      expect is_right(answer_after(screened, filled_in(form, one, one)), due)
+    }
+
+    for other in Thing.all {
+      due = loves(screened, love => love.who == one and love.whom == other)
+      for form in ["is 1 in love with 2 by now", "has 1 loved 2", "isn't 2 loved dearly by 1"] {
+        expect is_right(answer_after(screened, filled_in(form, one, other)), due)
+      }
+    }
+  }
 }
 
 test "each topic has its own beliefs" {
