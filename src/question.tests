@@ -119,6 +119,11 @@ test "a roundabout question gets the same answer as a plain one" {
     ("Does the butler know who she loves?", "Who does she love?"),
     ("Does she want to marry him?", "Are they engaged?"),
     ("Did he ask her to marry him?", "Are they engaged?"),
+    ("What was said to her?", "Who speaks to her?"),
+    ("What was said to her by the captain?", "What does he say to her?"),
+    ("Is the microphone being looked at?", "Who looks at the microphone?"),
+    ("Who's he looked at by?", "Who looks at him?"),
+    ("Is she delighted by the microphone?", "How does she feel about the microphone?"),
     ("What did you think?", "What happened?"),
   )
   expect answer(roundabout) == answer(plain)

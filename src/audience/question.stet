@@ -74,15 +74,41 @@ pub fn parse(words: [Text]) -> Question? {
     return if named.is_empty() { none } else { Question { topic: :anything, named } }
   }
 
-  (before, after) = (things_in(words[..at]), things_in(words[at..]))
+  before = things_in(words[..at])
   if before is [one, other] and words[..at].has("and") {
     return Question { topic, named, who: one, whom: other, is_mutual: true }
   }
 
-  var who: Thing? = before.last(), whom: Thing? = after.first()
-  if words[at..].has("or") { whom = none }  // She answers "this or that?" as she would "which?"
-  if words[at..].has("by") and topic != :feeling { swap(edit who, edit whom) }  // As in "loved by".
-  Question { topic, named, who, whom }
+  if is_passive(words, at) {
+    by_at = at + (words[at..].find("by") else words.size - at)
+    whom = before.last() else object_in(words[at..by_at])  // As in "what was said to her?"
+    return Question { topic, named, who: object_in(words[by_at..]), whom }
+  }
+
+  Question { topic, named, who: before.last(), whom: object_in(words[at..]) }
+}
+
+// She answers "this or that?" as she would "which?"
+fn object_in(words: [Text]) -> Thing? {
+  if words.has("or") { none } else { things_in(words).first() }
+}
+
+// The key words that a passive turns around. One who is "revolted by" something still does the
+// feeling, so no feeling is among them.
+const participles = "loved looked asked answered accepted refused said proposed"
+const forms_of_be = "is are was were be been being isn aren wasn weren"
+const fillers = "the a and or both not t ever still really truly"
+
+// Whether the key word is used as in "is she loved?" or "who's she loved by?"
+fn is_passive(words: [Text], at: Size) -> Bool {
+  require at < words.size
+
+  if not participles.words().has(words[at]) { return false }
+  helper =
+    words[..at].last_where(word => thing_called(word) is none and not fillers.words().has(word))
+  if helper is some(verb) and verb is "has" | "have" | "had" { return false }
+  (helper is some(word) and forms_of_be.words().has(word))
+    or words[at + 1..].first_where(word => word is not "at" | "to") == "by"
 }
 
 // Returns the topic and the position of its key word. Earlier topics win, so that "does he look
