@@ -95,6 +95,21 @@ test "she tells who loves whom, in the active or the passive" (seed: u64) {
   }
 }
 
+test "a question may name several lovers, or several beloveds" {
+  (all_love_soup, hers, his) = (
+    "3b 11a 4a 11b 10a",
+    "The heroine is in love with the soup",
+    "The captain is in love with the soup",
+  )
+  expect answer("Do the heroine and the captain love the soup?", all_love_soup) == [hers, his]
+  expect answer("Does the captain or the butler love her?")
+    == ["The captain is in love with the heroine"]
+  expect answer("Is there love between the captain and the heroine?")
+    == ["The captain is in love with the heroine"]
+  expect answer("Does the butler offer soup to the heroine?", "11a 8b 1a")
+    == ["The butler offers a second helping to the heroine"]
+}
+
 test "each topic has its own beliefs" {
   expect answer("What is she looking at?") == ["The heroine looks at the microphone"]
   expect answer("Does the butler look guilty?") == ["The butler feels guilty about the heroine"]
