@@ -110,6 +110,32 @@ test "a question may name several lovers, or several beloveds" {
     == ["The butler offers a second helping to the heroine"]
 }
 
+test "she answers for everyone that a question names" (seed: u64) {
+  screened = shuffled_bin(seed)
+  for at, one in Thing.all {
+    for other in Thing.all[..at] {
+      pair = [one, other]
+      from_them = loves(screened, love => pair.has(love.who))
+      to_them = loves(screened, love => pair.has(love.whom))
+      between_them = loves(screened, love => pair.has(love.who) and pair.has(love.whom))
+      for (form, due) in [
+        ("who do 1 and 2 love", from_them),
+        ("are 1 and 2 in love with anyone", from_them),
+        ("is 1 or 2 in love", from_them),
+        ("who is loved by 1 and 2", from_them),
+        ("who loves 1 and 2", to_them),
+        ("are 1 and 2 loved", to_them),
+        ("are 1 and 2 in love", between_them),
+        ("why do 1 and 2 love each other", between_them),
+        ("is there love between 1 and 2", between_them),
+        ("do 1 and 2 love the soup", from_them.filter(love => love.ends_with("the soup"))),
+      ] {
+        expect is_right(answer_after(screened, filled_in(form, one, other)), due)
+      }
+    }
+  }
+}
+
 test "each topic has its own beliefs" {
   expect answer("What is she looking at?") == ["The heroine looks at the microphone"]
   expect answer("Does the butler look guilty?") == ["The butler feels guilty about the heroine"]
