@@ -165,6 +165,8 @@ test "a roundabout question gets the same answer as a plain one" {
     ("Is the microphone being looked at?", "Who looks at the microphone?"),
     ("Who's he looked at by?", "Who looks at him?"),
     ("Is she delighted by the microphone?", "How does she feel about the microphone?"),
+    ("And does the butler know she is in love?", "Who does she love?"),
+    ("What do he and the heroine say to each other?", "What is said between him and her?"),
     ("What did you think?", "What happened?"),
   )
   expect answer(roundabout) == answer(plain)

@@ -11,15 +11,9 @@ pub type Topic = jealousy | theft | marriage | love | feeling | looking | speech
 // A thing, and the editor's word for it. If she hasn't seen it, the word is all that she may use.
 pub data Name { thing: Thing, word: Text }
 
-// In "does the butler love the soup?", `who` is the butler and `whom` is the soup. `named` has
-// everything that the question mentions.
-pub data Question {
-  topic: Topic,
-  named: List<Name>,
-  who: Thing? = none,
-  whom: Thing? = none,
-  is_mutual: Bool = false,  // As in "are she and the butler in love?"
-}
+// In "does the butler love the soup?", `who` has the butler and `whom` has the soup. An empty side
+// stands for anyone, and a couple are both on both sides. `named` has everything that's mentioned.
+pub data Question { topic: Topic, named: List<Name>, who: List<Thing> = [], whom: List<Thing> = [] }
 
 // What she says first, if anything, and then the positions of the beliefs that she gives.
 pub data Answer { remark: Text?, beliefs: List<Size> }
@@ -74,23 +68,42 @@ pub fn parse(words: [Text]) -> Question? {
     return if named.is_empty() { none } else { Question { topic: :anything, named } }
   }
 
-  before = things_in(words[..at])
-  if before is [one, other] and words[..at].has("and") {
-    return Question { topic, named, who: one, whom: other, is_mutual: true }
-  }
-
+  (subjects, objects) = (subjects_in(words[..at]), objects_in(words[at..]))
   if is_passive(words, at) {
     by_at = at + (words[at..].find("by") else words.size - at)
-    whom = before.last() else object_in(words[at..by_at])  // As in "what was said to her?"
-    return Question { topic, named, who: object_in(words[by_at..]), whom }
-  }
 
-  Question { topic, named, who: before.last(), whom: object_in(words[at..]) }
+    // "What was said to her?" has no name before its key word.
+    whom = if subjects.is_empty() { objects_in(words[at..by_at]) } else { subjects }
+    Question { topic, named, who: objects_in(words[by_at..]), whom }
+  } else if subjects.is_empty() and objects.size > 1 and words.has("between") {
+    Question { topic, named, who: objects, whom: objects }
+  } else if subjects.size > 1 and objects.is_empty() and is_about_a_couple(words, topic) {
+    Question { topic, named, who: subjects, whom: subjects }
+  } else {
+    Question { topic, named, who: subjects, whom: objects }
+  }
+}
+
+// All of a list of names, or else the last, as in "does the butler know who she loves?"
+fn subjects_in(words: [Text]) -> List<Thing> {
+  things = things_in(words)
+  first = words.find_where(word => thing_called(word) is not none) else return []
+  if words[first..].any(word => word is "and" | "or") { things } else { copy things.last_items(1) }
 }
 
 // She answers "this or that?" as she would "which?"
-fn object_in(words: [Text]) -> Thing? {
-  if words.has("or") { none } else { things_in(words).first() }
+fn objects_in(words: [Text]) -> List<Thing> {
+  if words.has("or") { [] } else { things_in(words) }
+}
+
+const words_for_anyone = "who whom what which anyone anybody anything someone somebody something"
+
+// "Are she and the butler in love?" means with each other, but "who do she and he love?" doesn't.
+fn is_about_a_couple(words: [Text], topic: Topic) -> Bool {
+  sentence = words.join(" ")
+  if sentence.contains("each other") or sentence.contains("one another") { return true }
+  topic is :love | :marriage
+    and not words.any(word => word == "or" or words_for_anyone.words().has(word))
 }
 
 // The key words that a passive turns around. One who is "revolted by" something still does the
@@ -150,7 +163,7 @@ pub fn Question.answer(self, beliefs: [Belief]) -> Answer {
   if not exact.is_empty() { return Answer { remark: none, beliefs: exact } }
 
   // If the heroine doesn't love the captain, the editor will want to know whom she does love.
-  near = Question { ..self, whom: none, is_mutual: false }.find_answers(beliefs)
+  near = Question { ..self, whom: [] }.find_answers(beliefs)
   Answer {
     remark: if near.is_empty() {
       "I saw nothing of the kind."
@@ -210,8 +223,11 @@ fn Question.fits_verdict(self, verdict: Verdict) -> Bool {
 
 // Whether the question could be about something that goes from `from` to `to`.
 fn Question.runs(self, from: Thing?, to: Thing?) -> Bool {
-  if @is_mutual and @who == to and @whom == from { return true }
-  (@who is none or @who == from) and (@whom is none or @whom == to)
+  admits(@who, from) and admits(@whom, to)
+}
+
+fn admits(side: [Thing], party: Thing?) -> Bool {
+  side.is_empty() or (party is some(thing) and side.has(thing))
 }
 
 fn Question.joins(self, one: Thing?, other: Thing?) -> Bool {
