@@ -66,6 +66,10 @@ test "the rough cut has the heroine longing for the microphone, until it's cut o
   expect not reply(["screen", "drop 3c", "screen"]).contains("microphone")
 }
 
+test "a name in curly quotes is still a name" {
+  expect reply(["does she love the “captain”?"]).starts_with("\"I didn't see that")
+}
+
 test "why takes the number of a belief" {
   expect reply(["order 11a 4a", "why 2"])
     .starts_with("2. The heroine longs for the soup. [11a 4a] - People react")
