@@ -1,3 +1,4 @@
+import unicode
 import ./audience/film { Thing }
 import ./footage { BeatId }
 import ./helpers { solutions, strip_of }
@@ -68,6 +69,16 @@ test "the rough cut has the heroine longing for the microphone, until it's cut o
 
 test "a name in curly quotes is still a name" {
   expect reply(["does she love the “captain”?"]).starts_with("\"I didn't see that")
+}
+
+test "a question means the same, whatever marks stand between its words" (drawn: Char) {
+  for mark in "“”‘()[]*_/-–—…？\u{a0}{drawn}".chars {
+    if unicode.is_letter(mark) or mark.is_digit() { continue }
+    for line in ["why does she love the captain", "did you see a dog"] {
+      marked = line.replace(" ", "{mark}")
+      expect command.parse("{mark}{marked}{mark}") == command.parse(line)
+    }
+  }
 }
 
 test "why takes the number of a belief" {
