@@ -1,4 +1,5 @@
 // Works out what the player meant by a line.
+import unicode
 import ./audience/question { Question }
 import ./notation
 import ./strip { Spot, Strip }
@@ -24,10 +25,16 @@ pub type Command =
 
 // Splits a line into lower-case words, without punctuation or control characters.
 pub fn words_of(line: Str) -> List<Text> {
+  split_words(
+    line,
+    c => c.is_unsafe_to_print() or c is ',' | '.' | ';' | ':' | '?' | '!' | '"' | '\'' | '’',
+  )
+}
+
+fn split_words(line: Str, is_gap: fn(Char) -> Bool) -> List<Text> {
   var plain = ""
   for c in line.chars {
-    is_gap = c.is_unsafe_to_print() or c is ',' | '.' | ';' | ':' | '?' | '!' | '"' | '\'' | '’'
-    plain.push_char(if is_gap { ' ' } else { c.lower_ascii() })
+    plain.push_char(if is_gap(c) { ' ' } else { c.lower_ascii() })
   }
 
   plain.words().map(word => "{word}")
@@ -55,12 +62,15 @@ pub fn parse(line: Str) -> Command {
     ["hint"] => :hint
     ["help", ..] => :help
     ["quit" | "exit"] => :quit
-    else => if question.parse(words) is some(asked) {
-      :ask(asked, words.has("why"))
-    } else {
-      :unknown
-    }
+    else => parse_question(line)
   }
+}
+
+// Any mark ends a word here. That won't do for footage, where 3a-3c isn't the same as 3a 3c.
+fn parse_question(line: Str) -> Command {
+  words = split_words(line, c => not (unicode.is_letter(c) or c.is_digit()))
+  asked = question.parse(words) else return :unknown
+  :ask(asked, words.has("why"))
 }
 
 fn parse_splice(words: [Text]) -> Edit {
