@@ -186,4 +186,10 @@ pub proof fn no_wedding_after_refusal(screen: [Beat], wedding: Conclusion, refus
   require beliefs_from(screen).has(:conclusion(wedding)), wedding.verdict.relation == :engaged_to
   require beliefs_from(screen).has(:conclusion(refusal)), refusal.verdict.relation == :refused
   claim (wedding.verdict.who, wedding.verdict.whom) != (refusal.verdict.whom, refusal.verdict.who)
+
+  // Nor the other way round, as by handing back the ring. It would take a proposal of their own.
+  claim if (wedding.verdict.who, wedding.verdict.whom)
+      == (refusal.verdict.who, refusal.verdict.whom) {
+    screen.any(beat => does(beat, refusal.verdict.who, :say(:marry_me)))
+  }
 }
