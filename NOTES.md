@@ -5,6 +5,16 @@
   that was cut, so she doesn't: any edit wipes her memory.
 - May a piece of film be used twice? SPEC.md speaks only of ordering and trimming, so there's one
   print, and adding a beat that's already in the cut moves it.
+- Should she understand "not"? She skips it, which suits "doesn't she love him?" but answers "who
+  does she not love?" with whom she does love. She could ask for such a question to be put again.
+- What should she make of a noun that she doesn't know? She skips it, so "does she love the vicar?"
+  gets whom the heroine loves, and "did you see a gun?" gets the whole story. She could say that she
+  saw no such thing, but would then say so of "the end" too.
+- Should she answer just what was asked about feelings, speech and props? She goes by the topic, so
+  "is she angry?" gets all of the heroine's feelings, and "does the butler have the ring?" gets all
+  of the ring's travels, with no yes or no.
+- Can a stolen ring make an engagement? It does: after `1a 10a 4a 6a 9b-c` the butler has both
+  stolen it from the heroine and is to marry her. A theft could cancel the engagement instead.
 
 ## Rules that must always hold
 1. The viewer knows nothing from footage that I cut.
@@ -15,8 +25,12 @@
 6. Every job that the game sets me can be done with the footage in the bin.
 
 ## Other rules
-- A microphone in the picture is what others look at and react to, whoever else is in it.
+- A microphone in the picture is what people look at, speak to and react to, whoever else is in it.
+  That goes for the captain too, when it hangs over his own head.
 - She knows the cast by their roles. In a question, "she" is the heroine and "he" is the captain.
+- Asked about something that she hasn't seen, she calls it by the word in the question.
+- She takes one question to a line, and answers for everyone that it lists. "Are A and B in love?"
+  and "are A and B engaged?" mean with each other.
 - She sees love where the signs from one party to another add up to 3, so one may love several.
   Longing or a declaration counts 3. Joy, a proposal, a yes to one, or giving the rose counts 2. A
   look, sorrow or asking to be carried counts 1. Boredom takes away 2, and disgust, anger or a no to

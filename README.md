@@ -43,7 +43,8 @@ These hold for every cut. The numbers are those of the rules in NOTES.md.
   on nothing else. For a love, that's every sign for or against it.
 - The shots cited beside a belief, and the beats that `why` lists, are just those that it rests on.
   This proof stops at the list of beats: writing out their names is only tested.
-- She never has anyone marry a suitor whom she says they've turned down.
+- She never has anyone marry a suitor whom she says they've turned down, unless they make a proposal
+  of their own. In this footage, only the captain proposes.
 
 **A prop changes hands only in the edit (3).**
 - She believes in a handover just when the cut shows the prop with one holder and next with another.
@@ -53,7 +54,8 @@ These hold for every cut. The numbers are those of the rules in NOTES.md.
 
 **People look forward and react back (4).**
 - A look or a line is aimed at the next thing on the screen other than that person. A feeling is
-  about the last such thing, and an answer is to the last question from someone else.
+  about the last such thing, and an answer is to the last question from someone else. In a beat
+  with the microphone in it, that thing is the microphone.
 - She misses no look, line, feeling or answer, and counts none twice.
 
 **An edit changes only what it names (5).**
@@ -71,6 +73,7 @@ the compiler doesn't prove safe are checked at run time.
   edit which can be made is handed on as you typed it.
 - That each beat shows what its description says.
 - Which of her beliefs answer a question, and her remarks, such as "I never saw it change hands."
+- That her words name nothing but what she has seen and what you've just asked about (1).
 - That she says who has a prop when she first sees it.
 - Her wording, the spelling of shot names and the wrapping of lines, and that every belief in a
   retelling or an answer gets printed.
