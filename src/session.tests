@@ -24,6 +24,13 @@ test "cut and bin take footage too" {
     == "2a A clapperboard snaps shut. 14a The ring glitters on black velvet."
 }
 
+test "dots, an ellipsis or an en dash make a run of beats" {
+  run = each("3a..3c", "3a...c", "3a…3c", "3a–c")
+  expect reply(["trim {run}"]) == "That leaves the cut as it was."
+  expect reply(["drop {run}"]) == "Your cut (6 beats): 1a-b 4a-b 9b 6a"
+  expect reply(["order 1..3"]).starts_with("There's no footage called \"1-3\".")
+}
+
 test "a command's other names do the same" {
   (other, usual) = each(
     ("remove 3a", "drop 3a"),
