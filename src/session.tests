@@ -31,6 +31,48 @@ test "dots, an ellipsis or an en dash make a run of beats" {
   expect reply(["order 1..3"]).starts_with("There's no footage called \"1-3\".")
 }
 
+type Ending = shot | beat | letter | run
+
+// One end of a name of footage. Not every pair of them makes a good name.
+fn spelled(id: BeatId, ending: Ending) -> Text {
+  entry = footage.entries[id]
+  match ending {
+    :shot => "{entry.shot}"
+    :beat => entry.label()
+    :letter => "{entry.letter}"
+    :run => "{entry.shot}a-{entry.letter}"
+  }
+}
+
+test "in a name of footage, whatever stands for a hyphen means just that" (
+  id: BeatId,
+  start: Ending,
+  end: Ending,
+  more_dots: u8,
+) {
+  // The next beat is usually in the same shot, so that many of these are runs.
+  (from, to) = (spelled(id, start), spelled((id + 1) % footage.entries.size, end))
+  for form in "order 14b #,add # first,move 6a after #,trim #.,cut #,bin #".split(',') {
+    due = reply(["order 1 3 4 6 10 12", form.replace("#", "{from}-{to}")])
+    for mark in [".".repeat(2 + Int(more_dots)), "…", "–"] {
+      expect reply(["order 1 3 4 6 10 12", form.replace("#", "{from}{mark}{to}")]) == due
+    }
+  }
+}
+
+test "dots anywhere else are only punctuation" {
+  (dotted, plain) = each(
+    ("drop 3a.3c", "drop 3a 3c"),
+    ("drop 3a... 3c...", "drop 3a 3c"),
+    ("drop 3a ..3c", "drop 3a 3c"),
+    ("drop...3a", "drop 3a"),
+    ("add 7b...after...4a", "add 7b after 4a"),
+    ("why 1..3", "why 1"),
+    ("who...has...the ring", "who has the ring"),
+  )
+  expect reply([dotted]) == reply([plain])
+}
+
 test "a command's other names do the same" {
   (other, usual) = each(
     ("remove 3a", "drop 3a"),
