@@ -47,5 +47,7 @@
 - A question is about the cut as it stands, screened or not. Belief numbers last until the next edit.
 - A job that wants two people to marry takes their engagement whichever of them began it.
 - A job is marked only by `screen`. Jobs may be done in any order, and the cut carries over.
+- Dots stand for a hyphen only if they touch the name on both sides, so `3a.. 3c` is two beats, and
+  so is `3a.3c`. A name that's refused is quoted with its hyphen.
 - Nothing is saved. The list after "Your cut" can be typed back after `order`.
 - The prompt, which is the only part-line, appears only when the input is a terminal.

@@ -8,7 +8,8 @@ the same footage.
     stet build && tmp/main
 
 It reads a line at a time. `bin` lists the footage, `add`, `move`, `drop`, `trim` and `order` edit
-it, `screen` runs the cut for her, and `help` has the rest. Anything else is taken as a question.
+it, `screen` runs the cut for her, and `help` has the rest. Anything else is taken as a question. A run
+of beats is `3a-c`, where two or more dots, an ellipsis or an en dash will do for the hyphen.
 
     > order 3c 4a
     Your cut (2 beats): 3c 4a

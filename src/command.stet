@@ -45,12 +45,12 @@ pub fn parse(line: Str) -> Command {
   match words {
     [] => :nothing
     ["bin" | "shots" | "takes"] => :show_bin
-    ["bin" | "show", _, ..] => :show(notation.parse(words[1..]))
+    ["bin" | "show", _, ..] => :show(notation.parse(operands(line)))
     ["cut" | "list" | "show"] => :show_cut
-    ["add" | "move", ..] => :change(parse_splice(words[1..]))
-    ["drop" | "remove" | "cut", ..] => :change(:remove(notation.parse(words[1..])))
-    ["trim", ..] => :change(:trim(notation.parse(words[1..])))
-    ["order", ..] => :change(:replace(notation.parse(words[1..])))
+    ["add" | "move", ..] => :change(parse_splice(operands(line)))
+    ["drop" | "remove" | "cut", ..] => :change(:remove(notation.parse(operands(line))))
+    ["trim", ..] => :change(:trim(notation.parse(operands(line))))
+    ["order", ..] => :change(:replace(notation.parse(operands(line))))
     ["clear"] => :change(:replace(Strip()))
     ["undo"] => :undo
     ["screen" | "play" | "retell"] => :screen
@@ -65,6 +65,9 @@ pub fn parse(line: Str) -> Command {
     else => parse_question(line)
   }
 }
+
+// The words after the name of a command that takes footage.
+fn operands(line: Str) -> List<Text> { copy words_of(notation.with_hyphens(line))[1..] }
 
 // Any mark ends a word here. That won't do for footage, where 3a-3c isn't the same as 3a 3c.
 fn parse_question(line: Str) -> Command {

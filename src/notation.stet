@@ -26,6 +26,33 @@ pub fn parse(words: [Text]) -> Strip {
   piece
 }
 
+type Glyph = letter_or_digit | dot | other
+
+table glyph(c: Char) -> Glyph {
+  'a'..='z' or 'A'..='Z' or '0'..='9' => :letter_or_digit
+  '.' or '…'                          => :dot
+  else                                => :other
+}
+
+// Writes 3a..3c, 3a…c and 3a–c with a hyphen. Dots that aren't inside a name stay as they are.
+pub fn with_hyphens(line: Str) -> Text {
+  chars = line.char_list()
+  pieces = chars.chunks_by(c => glyph(c))
+  var written = ""
+  for at, piece in pieces {
+    is_hyphen = piece is ['.', _, ..] | ['…', ..] | ['–']
+      and 0 < at < pieces.size - 1
+      and is_part_of_name(pieces[at - 1])
+      and is_part_of_name(pieces[at + 1])
+    written.add(if is_hyphen { "-" } else { Text.from_chars(piece) })
+  }
+
+  written
+}
+
+// 3, 3a and c are, but a word such as "after" isn't.
+fn is_part_of_name(piece: [Char]) -> Bool { piece is ['0'..='9', ..] | ['a'..='z' | 'A'..='Z'] }
+
 const digits = ascii_set("0123456789")
 
 fn parse_run(word: [u8]) -> List<BeatId>? {
