@@ -143,6 +143,16 @@ test "a bare why follows up the last question, about the cut as it now stands" {
   expect not reply([asked, "drop 3c", "why?"]).contains("microphone")
 }
 
+const ask_what_i_saw = `"Ask me what I saw, dear, not what I didn't."`
+
+test "she won't be asked what she didn't see" {
+  line = each("who does she not love?", "who doesn’t she love?", "what did he never say?")
+  expect reply([line]) == ask_what_i_saw
+  expect reply([line, "why"]) == ask_what_i_saw
+  expect reply(["doesn't she love him?"]) == reply(["does she love him?"])
+  expect reply(["why doesn't she love him?"]) == reply(["why does she love him?"])
+}
+
 // Whatever she says about the cut, in answer to each kind of question.
 fn testimony(edit game: Session) -> List<Text> {
   var lines = List<Text>()
