@@ -153,6 +153,31 @@ test "she won't be asked what she didn't see" {
   expect reply(["why doesn't she love him?"]) == reply(["why does she love him?"])
 }
 
+type Wording = asking | denying | neither
+type Sentence = List<(Wording, u8)> where it.size <= 8
+
+table phrases(wording: Wording) -> Str {
+  :asking  => "who,Whom,WHAT,which,who's,'who'"
+  :denying => "not,NEVER,doesn't,isn’t,WON'T,can't,‘not’,'didn't'"
+  :neither => "why,does she,love,him,has the ring,the dog,whole,knot,nothing,captain t,'tis,isn'tt"
+}
+
+fn phrase(wording: Wording, pick: u8) -> Text {
+  choices = phrases(wording).split(',').list()
+  choices[Int(pick) % choices.size]
+}
+
+test "she turns away just the questions that ask who or what didn't" (sentence: Sentence) {
+  var line = "well", has_asked = false, is_negative = false
+  for (wording, pick) in sentence {
+    line += " {phrase(wording, pick)}"
+    if wording == :asking { has_asked = true }
+    if wording == :denying and has_asked { is_negative = true }
+    expect (reply([line]) == ask_what_i_saw) == is_negative
+    expect (reply([line, "why"]) == ask_what_i_saw) == is_negative
+  }
+}
+
 // Whatever she says about the cut, in answer to each kind of question.
 fn testimony(edit game: Session) -> List<Text> {
   var lines = List<Text>()
