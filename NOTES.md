@@ -5,8 +5,6 @@
   that was cut, so she doesn't: any edit wipes her memory.
 - May a piece of film be used twice? SPEC.md speaks only of ordering and trimming, so there's one
   print, and adding a beat that's already in the cut moves it.
-- Should she understand "not"? She skips it, which suits "doesn't she love him?" but answers "who
-  does she not love?" with whom she does love. She could ask for such a question to be put again.
 - What should she make of a noun that she doesn't know? She skips it, so "does she love the vicar?"
   gets whom the heroine loves, and "did you see a gun?" gets the whole story. She could say that she
   saw no such thing, but would then say so of "the end" too.
@@ -31,6 +29,8 @@
 - Asked about something that she hasn't seen, she calls it by the word in the question.
 - She takes one question to a line, and answers for everyone that it lists. "Are A and B in love?"
   and "are A and B engaged?" mean with each other.
+- She turns a question away if "who", "whom", "what" or "which" comes anywhere before "not", "never"
+  or a word that ends in "n't". She skips any other denial, as in "doesn't she love him?"
 - She sees love where the signs from one party to another add up to 3, so one may love several.
   Longing or a declaration counts 3. Joy, a proposal, a yes to one, or giving the rose counts 2. A
   look, sorrow or asking to be carried counts 1. Boredom takes away 2, and disgust, anger or a no to

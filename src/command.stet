@@ -1,6 +1,6 @@
 // Works out what the player meant by a line.
 import unicode
-import ./audience/question { Question }
+import ./audience/question { Flaw, Question }
 import ./notation
 import ./strip { Spot, Strip }
 
@@ -70,10 +70,25 @@ pub fn parse(line: Str) -> Command {
 fn operands(line: Str) -> List<Text> { copy words_of(notation.with_hyphens(line))[1..] }
 
 // Any mark ends a word here. That won't do for footage, where 3a-3c isn't the same as 3a 3c.
+fn question_words(line: Str) -> List<Text> {
+  split_words(line, c => not (unicode.is_letter(c) or c.is_digit()))
+}
+
 fn parse_question(line: Str) -> Command {
-  words = split_words(line, c => not (unicode.is_letter(c) or c.is_digit()))
+  if flaw_in(line) is some(flaw) {
+    return :ask(Question { topic: :anything, named: [], flaw }, false)
+  }
+
+  words = question_words(line)
   asked = question.parse(words) else return :unknown
   :ask(asked, words.has("why"))
+}
+
+// This takes the line and not its words, since the marks matter.
+fn flaw_in(line: Str) -> Flaw? {
+  words = question_words(line.lower_ascii().replace("n't", "n not").replace("n’t", "n not"))
+  at = try words.find_where(word => word is "who" | "whom" | "what" | "which")
+  if words[at..].any(word => word is "not" | "never") { :negative } else { none }
 }
 
 fn parse_splice(words: [Text]) -> Edit {

@@ -13,7 +13,18 @@ pub data Name { thing: Thing, word: Text }
 
 // In "does the butler love the soup?", `who` has the butler and `whom` has the soup. An empty side
 // stands for anyone, and a couple are both on both sides. `named` has everything that's mentioned.
-pub data Question { topic: Topic, named: List<Name>, who: List<Thing> = [], whom: List<Thing> = [] }
+pub data Question {
+  topic: Topic,
+  named: List<Name>,
+  who: List<Thing> = [],
+  whom: List<Thing> = [],
+  flaw: Flaw? = none,
+}
+
+// What makes her turn a question away, whatever is in the cut.
+pub table Flaw | retort: Str {
+  negative     | "Ask me what I saw, dear, not what I didn't."
+}
 
 // What she says first, if anything, and then the positions of the beliefs that she gives.
 pub data Answer { remark: Text?, beliefs: List<Size> }
@@ -140,12 +151,14 @@ fn find_topic(words: [Text]) -> (Topic, Size)? {
 
 pub fn Question.answer(self, beliefs: [Belief]) -> Answer {
   claim every index in result.beliefs { index < beliefs.size }
+  claim if @flaw is some(flaw) { result == Answer { remark: flaw.retort, beliefs: [] } }
 
   // A leading question, about something that she never saw, gets no beliefs out of her.
   claim if @named.any(name => not beliefs.any(belief => belief.mentions(name.thing))) {
     result.beliefs.is_empty()
   }
 
+  if @flaw is some(flaw) { return Answer { remark: flaw.retort, beliefs: [] } }
   for name in @named {
     if not beliefs.any(belief => belief.mentions(name.thing)) {
       return Answer { remark: never_saw(name.word), beliefs: [] }
