@@ -181,6 +181,16 @@ test "a leading question gets nothing from footage that was cut" {
     == ["I never saw it change hands.", "The heroine has the ring"]
 }
 
+test "she saw no such thing as a word that she doesn't know" {
+  expect answer("Does she love the vicar?") == ["What vicar? I saw no vicar."]
+  expect answer("Did you see a gun?") == ["What gun? I saw no gun."]
+  expect answer("Does the vicar love the dog?") == ["What vicar? I saw no vicar."]
+  expect answer("Does the dog love the vicar?") == ["What dog? I saw no dog."]
+  expect answer("Did he give an usher her ring?") == ["What usher? I saw no usher."]
+  expect answer("Does the handsome captain love her?") == answer("Does the captain love her?")
+  expect command.parse("open the door") == :unknown
+}
+
 const nouns = "heroine she her woman lady girl captain he him hero suitor butler servant spaniel "
   + "dog soup bowl ring rose flower microphone mic mike boom clapperboard clapper slate"
 
