@@ -209,6 +209,49 @@ test "she names only what she has seen, or what the editor has just said" (ids: 
   }
 }
 
+type Letter = u8 where 'a' <= it <= 'z'
+
+test "her reply is the same for a thing that was cut as for one that was never filmed" (
+  ids: List<BeatId>,
+  letters: List<Letter>,
+  other: Thing,
+) {
+  screened = Screening(strip_of(ids.first_items(6)))
+  screen = screened.cut.project()
+  stranger = "x{Text.from_chars(letters.map(letter => Char(letter)))}"
+  for thing in Thing.all {
+    if thing == other or screen.any(beat => beat.shows(thing)) { continue }
+    for form in [
+      "did you see a #",
+      "is an # jealous of 1",
+      "does 1 love the #",
+      "why is the # loved by 1",
+      "did 1 give the ring to the #",
+      "did he give the # her rose",
+      "tell me about the # and 1",
+      "are the vicar and the # engaged",
+      "are the # and the vicar engaged",
+    ] {
+      line = filled_in(form, other, other)
+      given = answer_after(screened, line.replace("#", stranger))
+      due = answer_after(screened, line.replace("#", thing.name))
+      expect given.size == 1
+      expect [given[0].replace(stranger, thing.name)] == due
+    }
+  }
+}
+
+test "a key word, or a word for a part of the film or the cast, is no stranger to her" {
+  for word in "end start beginning middle film picture cut shot first last two couple other".words() {
+    expect answer("Who does she love in the {word}?") == answer("Who does she love?")
+  }
+
+  expect answer("Who loves her {each("the most", "a lot", "a bit")}?") == answer("Who loves her?")
+  expect answer("Who is the thief?") == answer("Who stole it?")
+  expect answer("Is there a wedding?") == answer("Are they engaged?")
+  expect answer("What happens to the hands?") == answer("What changes hands?")
+}
+
 test "she denies a handover only if she didn't see it" {
   expect answer("Who has the rose?", "13a 3a 6b")
     == ["The captain has the rose", "The rose passes from the captain to the heroine"]
