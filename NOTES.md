@@ -5,9 +5,6 @@
   that was cut, so she doesn't: any edit wipes her memory.
 - May a piece of film be used twice? SPEC.md speaks only of ordering and trimming, so there's one
   print, and adding a beat that's already in the cut moves it.
-- What should she make of a noun that she doesn't know? She skips it, so "does she love the vicar?"
-  gets whom the heroine loves, and "did you see a gun?" gets the whole story. She could say that she
-  saw no such thing, but would then say so of "the end" too.
 - Should she answer just what was asked about feelings, speech and props? She goes by the topic, so
   "is she angry?" gets all of the heroine's feelings, and "does the butler have the ring?" gets all
   of the ring's travels, with no yes or no.
@@ -21,12 +18,15 @@
 4. She takes people to look at whatever comes next, and to react to whatever came before.
 5. An edit changes only the footage that I named, and one that's refused changes nothing.
 6. Every job that the game sets me can be done with the footage in the bin.
+7. Her reply about a thing that isn't in my cut never shows whether that thing is in the bin, apart
+   from the limit that README.md gives.
 
 ## Other rules
 - A microphone in the picture is what people look at, speak to and react to, whoever else is in it.
   That goes for the captain too, when it hangs over his own head.
 - She knows the cast by their roles. In a question, "she" is the heroine and "he" is the captain.
-- Asked about something that she hasn't seen, she calls it by the word in the question.
+- Asked about things that she hasn't seen, she names the first, by the word in the question.
+- A pronoun counts as a name, except for "her" straight before another name, as in "her ring".
 - She takes one question to a line, and answers for everyone that it lists. "Are A and B in love?"
   and "are A and B engaged?" mean with each other.
 - She turns a question away if "who", "whom", "what" or "which" comes anywhere before "not", "never"

@@ -27,6 +27,23 @@ of beats is `3a-c`, where two or more dots, an ellipsis or an en dash will do fo
     > who has the ring?
     "What ring? I saw no ring."
 
+## Words that she doesn't know
+She has names for nine things: the heroine, captain, butler, spaniel, soup, ring, rose, microphone
+and clapperboard. Any other word after "a", "an" or "the" gets the same reply as a thing that you
+cut: "What vicar? I saw no vicar." She passes over her own key words, a word with a name straight
+after it ("the handsome captain"), and a short list of others such as "the end" (`idioms` in
+src/audience/question.stet).
+
+That rule has a limit, since she goes by a word's place and not its meaning.
+- She may deny what she saw, or what isn't a thing at all: "What man?", "What finger?", and for "the
+  tall dark captain", "What tall?"
+- She recognizes her names wherever they stand, but an unknown word only by that rule. So in these
+  cases, her reply can show that a dog is in the bin and a vicar isn't:
+  - The word isn't straight after "a", "an" or "the": "my vicar", "the old vicar".
+  - A name comes straight after it: "is the vicar she loves jealous?"
+  - Nothing else in the line is a name or tells her the topic. "Tell me about the vicar" and "who
+    has the gun?" get "I don't follow".
+
 ## What's proved
 These hold for every cut. The numbers are those of the rules in NOTES.md.
 
@@ -34,7 +51,8 @@ These hold for every cut. The numbers are those of the rules in NOTES.md.
 - Her retelling, her answers and `why` depend only on the cut as it stands and on what you ask,
   however the cut was reached. All that she keeps is your last question, for a bare `why`.
 - She has a belief about a person or a thing just when it's on the screen. A question that she takes
-  to name anything else gets no beliefs out of her.
+  to name anything else gets no beliefs out of her. Unless she turns the question away, her remark
+  comes just from your word for the first such thing, whether or not it's in the bin (7).
 
 **Each belief points to its causes (2).**
 - It rests on at least one beat, and every beat that it rests on is in the cut and shows what she
@@ -71,7 +89,7 @@ the compiler doesn't prove safe are checked at run time.
 
 ## What's only tested
 - Reading a line: which command it is, which footage it names and what a question asks. Also that an
-  edit which can be made is handed on as you typed it.
+  edit which can be made is handed on as you typed it, and which words she takes to name a thing (7).
 - That each beat shows what its description says.
 - Which of her beliefs answer a question, and her remarks, such as "I never saw it change hands."
 - That her words name nothing but what she has seen and what you've just asked about (1).

@@ -9,7 +9,10 @@ import ./watching { Idea, Impression }
 pub type Topic = jealousy | theft | marriage | love | feeling | looking | speech | props | anything
 
 // A thing, and the editor's word for it. If she hasn't seen it, the word is all that she may use.
-pub data Name { thing: Thing, word: Text }
+// `thing` is none if she doesn't know the word, as in "the vicar".
+pub data Name { thing: Thing?, word: Text }
+
+fn Name.is_in(self, belief: Belief) -> Bool { @thing is some(thing) and belief.mentions(thing) }
 
 // In "does the butler love the soup?", `who` has the butler and `whom` has the soup. An empty side
 // stands for anyone, and a couple are both on both sides. `named` has everything that's mentioned.
@@ -60,23 +63,57 @@ fn key_words(topic: Topic) -> Text {
   }
 }
 
+fn thing_at(words: [Text], at: Size) -> Thing? {
+  word = try words.get(at)
+  is_possessive =
+    word == "her" and words.get(at + 1) is some(next) and thing_called(next) is not none
+  if is_possessive { none } else { thing_called(word) }
+}
+
+const idioms = "end ending start beginning opening middle rest film movie picture plot cut shot "
+  + "first second next last whole same very one two couple pair lover lovers other most lot bit "
+  + "little way matter question reason a an the"
+
+const familiar_words: Set<Text> = Set.of(
+  (Topic.all.map(topic => key_words(topic)) + [idioms]).join(" ").words().map(word => "{word}")
+)
+
+// Whether the word seems to name something, as "vicar" does in "the vicar". In "the handsome
+// captain", "handsome" doesn't.
+fn is_strange_noun(words: [Text], at: Size) -> Bool {
+  require at < words.size
+
+  at > 0
+    and words[at - 1] is "a" | "an" | "the"
+    and not familiar_words.has(words[at])
+    and thing_called(words[at]) is none
+    and thing_at(words, at + 1) is none
+}
+
 fn names_in(words: [Text]) -> List<Name> {
   var names = List<Name>()
   for at, word in words {
-    is_possessive =
-      word == "her" and words.get(at + 1) is some(next) and thing_called(next) is not none
-    if not is_possessive and thing_called(word) is some(thing) { names.push(Name { thing, word }) }
+    thing = thing_at(words, at)
+    if thing is not none or is_strange_noun(words, at) { names.push(Name { thing, word }) }
   }
 
   names
 }
 
-fn things_in(words: [Text]) -> List<Thing> { names_in(words).map(name => name.thing) }
+fn things_in(words: [Text]) -> List<Thing> {
+  var things = List<Thing>()
+  for at in 0..words.size {
+    if thing_at(words, at) is some(thing) { things.push(thing) }
+  }
+
+  things
+}
 
 pub fn parse(words: [Text]) -> Question? {
   named = names_in(words)
   (topic, at) = find_topic(words) else {
-    return if named.is_empty() { none } else { Question { topic: :anything, named } }
+    if named.all(name => name.thing is none) { return none }
+    return Question { topic: :anything, named }
   }
 
   (subjects, objects) = (subjects_in(words[..at]), objects_in(words[at..]))
@@ -149,18 +186,23 @@ fn find_topic(words: [Text]) -> (Topic, Size)? {
   none
 }
 
+spec fn is_unseen(name: Name, beliefs: [Belief]) -> Bool {
+  not (name.thing is some(thing) and beliefs.any(belief => belief.mentions(thing)))
+}
+
 pub fn Question.answer(self, beliefs: [Belief]) -> Answer {
   claim every index in result.beliefs { index < beliefs.size }
   claim if @flaw is some(flaw) { result == Answer { remark: flaw.retort, beliefs: [] } }
 
-  // A leading question, about something that she never saw, gets no beliefs out of her.
-  claim if @named.any(name => not beliefs.any(belief => belief.mentions(name.thing))) {
-    result.beliefs.is_empty()
+  // A leading question, about something that she never saw, gets no beliefs out of her. Her remark
+  // comes from the word for the first such thing, whether or not that was ever filmed.
+  claim if @named.first_where(name => is_unseen(name, beliefs)) is some(first) {
+    result.beliefs.is_empty() and (@flaw is not none or result.remark == never_saw(first.word))
   }
 
   if @flaw is some(flaw) { return Answer { remark: flaw.retort, beliefs: [] } }
   for name in @named {
-    if not beliefs.any(belief => belief.mentions(name.thing)) {
+    if not beliefs.any(belief => name.is_in(belief)) {
       return Answer { remark: never_saw(name.word), beliefs: [] }
     }
   }
@@ -204,7 +246,7 @@ fn Question.find_answers(self, beliefs: [Belief]) -> List<Size> {
 }
 
 fn Question.is_answered_by(self, belief: Belief) -> Bool {
-  if @topic == :anything { return @named.all(name => belief.mentions(name.thing)) }
+  if @topic == :anything { return @named.all(name => name.is_in(belief)) }
   match belief {
     :cast(_) => false
     :event(seen) => @fits_idea(seen.idea)
@@ -219,7 +261,7 @@ fn Question.fits_idea(self, idea: Idea) -> Bool {
     (:speech, :says(_, _, _) | :answers(_, _, _)) => @runs(who, whom)
     (:marriage, :says(_, :marry_me, _)) => @joins(who, whom)
     (:props, :holds(_, prop) | :passes(_, prop, _)) =>
-      @names(prop.thing) or @named.all(name => idea.mentions(name.thing))
+      @names(prop.thing) or @named.all(name => name.thing is some(thing) and idea.mentions(thing))
     else => false
   }
 }
