@@ -178,6 +178,17 @@ test "she turns away just the questions that ask who or what didn't" (sentence: 
   }
 }
 
+const one_at_a_time = `"One question at a time, dear."`
+
+test "she takes one question at a time" {
+  line = each("who does she love? who has the ring?", "who does the vicar not love? and the dog")
+  expect reply([line]) == one_at_a_time
+  expect reply([line, "why"]) == one_at_a_time
+  expect reply(["who does the vicar not love?"]) == ask_what_i_saw
+  expect reply(["who does she love??"]) == reply(["who does she love"])
+  expect reply(["who does she love? Why?"]) == reply(["why does she love"])
+}
+
 // Whatever she says about the cut, in answer to each kind of question.
 fn testimony(edit game: Session) -> List<Text> {
   var lines = List<Text>()
