@@ -189,6 +189,29 @@ test "she takes one question at a time" {
   expect reply(["who does she love? Why?"]) == reply(["why does she love"])
 }
 
+test "she turns away just the lines that go on after a question mark" (
+  first: Sentence,
+  second: Sentence,
+) {
+  asked = "well {first.map(((wording, pick)) => phrase(wording, pick)).join(" ")}"
+  more = second.map(((wording, pick)) => phrase(wording, pick)).join(" ")
+  for mark in ["?", " ?! ", "??” "] {
+    for line in ["{asked}{mark}{more}", "{asked}{mark}{more}{mark}"] {
+      if more == "" or more == "why" {
+        expect reply([line]) == reply(["{asked} {more}"])
+      } else {
+        expect reply([line]) == one_at_a_time
+        expect reply([line, "why"]) == one_at_a_time
+      }
+    }
+  }
+}
+
+test "a question mark makes no difference to a command" {
+  line = each("drop? 3a? 3c", "why? 3", "job? 2", "help? me")
+  expect reply([line]) == reply([line.replace("?", "")])
+}
+
 // Whatever she says about the cut, in answer to each kind of question.
 fn testimony(edit game: Session) -> List<Text> {
   var lines = List<Text>()
