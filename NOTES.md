@@ -27,10 +27,14 @@
 - She knows the cast by their roles. In a question, "she" is the heroine and "he" is the captain.
 - Asked about things that she hasn't seen, she names the first, by the word in the question.
 - A pronoun counts as a name, except for "her" straight before another name, as in "her ring".
-- She takes one question to a line, and answers for everyone that it lists. "Are A and B in love?"
-  and "are A and B engaged?" mean with each other.
+- She answers for everyone that a question lists. "Are A and B in love?" and "are A and B engaged?"
+  mean with each other.
+- She takes one question to a line, and turns the line away if any word but a lone "why" follows its
+  first "?". No other mark ends a question, not even a full-width one.
 - She turns a question away if "who", "whom", "what" or "which" comes anywhere before "not", "never"
   or a word that ends in "n't". She skips any other denial, as in "doesn't she love him?"
+- A second question is what she objects to first, then a "not", then something that she never saw. A
+  bare `why` repeats any of those replies.
 - She sees love where the signs from one party to another add up to 3, so one may love several.
   Longing or a declaration counts 3. Joy, a proposal, a yes to one, or giving the rose counts 2. A
   look, sorrow or asking to be carried counts 1. Boredom takes away 2, and disgust, anger or a no to

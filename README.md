@@ -53,6 +53,8 @@ These hold for every cut. The numbers are those of the rules in NOTES.md.
 - She has a belief about a person or a thing just when it's on the screen. A question that she takes
   to name anything else gets no beliefs out of her. Unless she turns the question away, her remark
   comes just from your word for the first such thing, whether or not it's in the bin (7).
+- A line that she takes for two questions, or for one about what didn't happen, gets her retort and
+  no beliefs.
 
 **Each belief points to its causes (2).**
 - It rests on at least one beat, and every beat that it rests on is in the cut and shows what she

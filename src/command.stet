@@ -86,6 +86,8 @@ fn parse_question(line: Str) -> Command {
 
 // This takes the line and not its words, since the marks matter.
 fn flaw_in(line: Str) -> Flaw? {
+  if line.cut('?').1 is some(rest) and question_words(rest) is not [] | ["why"] { return :several }
+
   words = question_words(line.lower_ascii().replace("n't", "n not").replace("n’t", "n not"))
   at = try words.find_where(word => word is "who" | "whom" | "what" | "which")
   if words[at..].any(word => word is "not" | "never") { :negative } else { none }

@@ -120,9 +120,9 @@ test "a name in curly quotes is still a name" {
   expect reply(["does she love the “captain”?"]).starts_with("\"I didn't see that")
 }
 
-test "a question means the same, whatever marks stand between its words" (drawn: Char) {
+test "a question means the same, whatever marks but ? stand between its words" (drawn: Char) {
   for mark in "“”‘()[]*_/-–—…？\u{a0}{drawn}".chars {
-    if unicode.is_letter(mark) or mark.is_digit() { continue }
+    if unicode.is_letter(mark) or mark.is_digit() or mark == '?' { continue }
     for line in ["why does she love the captain", "did you see a dog"] {
       marked = line.replace(" ", "{mark}")
       expect command.parse("{mark}{marked}{mark}") == command.parse(line)

@@ -26,6 +26,7 @@ pub data Question {
 
 // What makes her turn a question away, whatever is in the cut.
 pub table Flaw | retort: Str {
+  several      | "One question at a time, dear."
   negative     | "Ask me what I saw, dear, not what I didn't."
 }
 
