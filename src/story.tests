@@ -99,6 +99,21 @@ test "somebody else's guilt makes nobody a thief" {
   expect verdicts("3a 6a 9c") == []
 }
 
+test "a stolen ring makes no engagement" {
+  loves: List<Text> = ["heroine loves butler", "butler loves heroine"]
+  expect verdicts("1a 10a 4a 6a 9b-c") == loves + ["butler robbed heroine"]
+  expect verdicts(each("1a 10a 4a 6a 9b", "1a 10a 4a 6a 9c 9b"))
+    == loves + ["heroine engaged_to butler"]
+  expect verdicts("12a 1a 12b 4a 6a 12c")
+    == ["heroine loves spaniel", "spaniel loves heroine", "spaniel robbed heroine"]
+}
+
+test "a thief can still be engaged, by a yes or by handing the ring on" {
+  expect verdicts("6a 9b-c 3c 10b") == ["captain engaged_to butler", "butler robbed heroine"]
+  expect verdicts("1a 10a 4a 3a 9b-c 6a").last_items(2)
+    == ["butler engaged_to heroine", "butler robbed captain"]
+}
+
 test "a conclusion's grounds are enough to reach it" (ids: List<BeatId>) {
   for found in conclude(watching.watch(strip_of(ids).project())) {
     grounds = found.grounds.sorted_by(sign => sign.later)
