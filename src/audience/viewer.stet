@@ -193,3 +193,10 @@ pub proof fn no_wedding_after_refusal(screen: [Beat], wedding: Conclusion, refus
     screen.any(beat => does(beat, refusal.verdict.who, :say(:marry_me)))
   }
 }
+
+// No move of the ring is both a theft and the grounds of an engagement.
+pub proof fn no_wedding_by_theft(screen: [Beat], wedding: Conclusion, theft: Conclusion) {
+  require beliefs_from(screen).has(:conclusion(wedding)), wedding.verdict.relation == :engaged_to
+  require beliefs_from(screen).has(:conclusion(theft)), theft.verdict.relation == :robbed
+  claim every seen in theft.grounds { not wedding.grounds.has(seen) }
+}
