@@ -8,8 +8,6 @@
 - Should she answer just what was asked about feelings, speech and props? She goes by the topic, so
   "is she angry?" gets all of the heroine's feelings, and "does the butler have the ring?" gets all
   of the ring's travels, with no yes or no.
-- Can a stolen ring make an engagement? It does: after `1a 10a 4a 6a 9b-c` the butler has both
-  stolen it from the heroine and is to marry her. A theft could cancel the engagement instead.
 
 ## Rules that must always hold
 1. The viewer knows nothing from footage that I cut.
@@ -20,6 +18,7 @@
 6. Every job that the game sets me can be done with the footage in the bin.
 7. Her reply about a thing that isn't in my cut never shows whether that thing is in the bin, apart
    from the limit that README.md gives.
+8. No move of the ring is both a theft and the grounds of an engagement.
 
 ## Other rules
 - A microphone in the picture is what people look at, speak to and react to, whoever else is in it.
@@ -43,7 +42,8 @@
   was put to. Anyone else who answers has butted in. Every answer to a proposal is a sign for or
   against love.
 - Two who love each other are engaged without words if the ring's last move is between them, unless
-  the taker's last answer to the giver's proposal was no, or the giver has answered the taker's.
+  that move is a theft, the taker's last answer to the giver's proposal was no, or the giver has
+  answered the taker's.
 - Anger at someone who loves, or is loved by, one's own beloved is jealousy.
 - Whoever is seen to come by the ring, and looks guilty then or later, has stolen it. What the guilt
   reacts to makes no difference, so a theft doesn't cite that shot.

@@ -66,6 +66,7 @@ These hold for every cut. The numbers are those of the rules in NOTES.md.
   This proof stops at the list of beats: writing out their names is only tested.
 - She never has anyone marry a suitor whom she says they've turned down, unless they make a proposal
   of their own. In this footage, only the captain proposes.
+- No move of the ring is both a theft and the grounds of an engagement (8).
 
 **A prop changes hands only in the edit (3).**
 - She believes in a handover just when the cut shows the prop with one holder and next with another.

@@ -118,7 +118,9 @@ spec fn last_move_of_ring(seen: [Impression]) -> Impression? {
 spec fn is_engaged_by_ring(seen: [Impression], giver: Thing, taker: Thing) -> Bool {
   is_in_love(seen, giver, taker)
     and is_in_love(seen, taker, giver)
-    and last_move_of_ring(seen)?.idea == :passes(giver, :ring, taker)
+    and last_move_of_ring(seen) is some(gift)
+    and gift.idea == :passes(giver, :ring, taker)
+    and not seen.any(guilt => is_theft(gift, guilt, taker, giver))
     and last_reply(seen, taker, giver) != :no
     and last_reply(seen, giver, taker) is none
 }

@@ -133,6 +133,7 @@ fn silent_engagement(seen: [Impression], suitor: Thing, intended: Thing) -> List
   if final_answer(seen, suitor, intended) is not none { return none }  // This is a ring given back.
   gift = try seen.last_where(sign => sign.idea is :passes(_, :ring, _))
   if gift.idea != :passes(suitor, :ring, intended) { return none }
+  if guilt_after(seen, gift, intended) is not none { return none }  // This is a ring stolen.
   (try love(seen, suitor, intended)) + (try love(seen, intended, suitor)) + [gift]
 }
 
@@ -166,7 +167,9 @@ fn jealousy(seen: [Impression], who: Thing, rival: Thing) -> List<Impression>? {
 // Whoever comes by the ring, and then looks guilty, has stolen it.
 fn theft(seen: [Impression], thief: Thing, victim: Thing) -> List<Impression>? {
   taking = try seen.first_where(sign => sign.idea == :passes(victim, :ring, thief))
-  guilt =
-    try seen.first_where(sign => sign.later >= taking.later and sign.idea == :seems_guilty(thief))
-  [taking, guilt]
+  [taking, try guilt_after(seen, taking, thief)]
+}
+
+fn guilt_after(seen: [Impression], taking: Impression, taker: Thing) -> Impression? {
+  seen.first_where(sign => sign.later >= taking.later and sign.idea == :seems_guilty(taker))
 }

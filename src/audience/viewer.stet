@@ -40,7 +40,9 @@ pub fn beliefs_from(screen: [Beat]) -> List<Belief> {
   spec noticed = watching.watch(screen)
   claim every belief in result {
     if belief is :conclusion(Conclusion { verdict, grounds }) {
-      is_warranted(verdict, noticed) and are_grounds(grounds, verdict, noticed)
+      is_warranted(verdict, noticed)
+        and are_grounds(grounds, verdict, noticed)
+        and story.rests_on(grounds, noticed)
     }
   }
 
@@ -199,4 +201,12 @@ pub proof fn no_wedding_by_theft(screen: [Beat], wedding: Conclusion, theft: Con
   require beliefs_from(screen).has(:conclusion(wedding)), wedding.verdict.relation == :engaged_to
   require beliefs_from(screen).has(:conclusion(theft)), theft.verdict.relation == :robbed
   claim every seen in theft.grounds { not wedding.grounds.has(seen) }
+
+  spec noticed = watching.watch(screen)
+  prove is_warranted(wedding.verdict, noticed)
+    and are_grounds(wedding.grounds, wedding.verdict, noticed)
+  prove are_grounds(theft.grounds, theft.verdict, noticed)
+  prove every seen in theft.grounds { noticed.has(seen) }
+  prove not wedding.grounds.has(theft.grounds[1])
+  prove not wedding.grounds.has(theft.grounds[0])
 }
