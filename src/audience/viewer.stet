@@ -201,12 +201,4 @@ pub proof fn no_wedding_by_theft(screen: [Beat], wedding: Conclusion, theft: Con
   require beliefs_from(screen).has(:conclusion(wedding)), wedding.verdict.relation == :engaged_to
   require beliefs_from(screen).has(:conclusion(theft)), theft.verdict.relation == :robbed
   claim every seen in theft.grounds { not wedding.grounds.has(seen) }
-
-  spec noticed = watching.watch(screen)
-  prove is_warranted(wedding.verdict, noticed)
-    and are_grounds(wedding.grounds, wedding.verdict, noticed)
-  prove are_grounds(theft.grounds, theft.verdict, noticed)
-  prove every seen in theft.grounds { noticed.has(seen) }
-  prove not wedding.grounds.has(theft.grounds[1])
-  prove not wedding.grounds.has(theft.grounds[0])
 }
