@@ -28,3 +28,16 @@ expect_text '"Why what, dear?"'
 # A question of a megabyte.
 { yes 'well well' | head -n 100000 | tr '\n' ' '; echo 'who has the ring'; } | "$PROGRAM" > out
 expect_text 'The ring passes from the captain to the butler. [3a 9b]'
+
+# Lines of a megabyte that she turns away, and a run with a megabyte of dots.
+many() { yes "$1" | head -n "$2" | tr -d '\n'; }
+{
+  many 'who loves? ' 100000; echo
+  many "isn't it " 100000; echo 'who never loved'
+  many 'the end ' 100000; echo 'who loves the vicar'
+  printf 'drop 3a'; many . 1000000; echo 3c
+} | "$PROGRAM" > out
+expect_text 'One question at a time, dear.'
+expect_text 'Ask me what I saw, dear'
+expect_text 'What vicar? I saw no vicar.'
+expect_text 'Your cut (6 beats): 1a-b 4a-b 9b 6a'
