@@ -1,13 +1,9 @@
 # Notes
 
 ## Open questions
-- Does the viewer remember earlier screenings? SPEC.md says that she knows nothing from footage
-  that was cut, so she doesn't: any edit wipes her memory.
-- May a piece of film be used twice? SPEC.md speaks only of ordering and trimming, so there's one
-  print, and adding a beat that's already in the cut moves it.
-- Should she answer just what was asked about feelings, speech and props? She goes by the topic, so
-  "is she angry?" gets all of the heroine's feelings, and "does the butler have the ring?" gets all
-  of the ring's travels, with no yes or no.
+- Should a line with no name or key word, such as "who didn't come?" or "hello? anyone?", get "I
+  don't follow"? It gets her retort about "not" or about one question at a time, since those come
+  before the rule on unknown words. That rule alone leaves "I don't follow" as it is.
 
 ## Rules that must always hold
 1. The viewer knows nothing from footage that I cut.
@@ -48,6 +44,9 @@
 - Whoever is seen to come by the ring, and looks guilty then or later, has stolen it. What the guilt
   reacts to makes no difference, so a theft doesn't cite that shot.
 - The ring on its velvet is in nobody's hands, so it's neither end of a handover.
+- She answers a question about feelings, speech or props by its topic, with no yes or no.
+- She forgets earlier screenings.
+- There's one print of each beat, so adding one that's already in the cut moves it.
 - A question is about the cut as it stands, screened or not. Belief numbers last until the next edit.
 - A job that wants two people to marry takes their engagement whichever of them began it.
 - A job is marked only by `screen`. Jobs may be done in any order, and the cut carries over.

@@ -8,8 +8,8 @@ the same footage.
     stet build && tmp/main
 
 It reads a line at a time. `bin` lists the footage, `add`, `move`, `drop`, `trim` and `order` edit
-it, `screen` runs the cut for her, and `help` has the rest. Anything else is taken as a question. A run
-of beats is `3a-c`, where two or more dots, an ellipsis or an en dash will do for the hyphen.
+it, `screen` runs the cut for her, and `help` has the rest. Anything else is taken as a question.
+A run of beats is `3a-c`, where two or more dots, an ellipsis or an en dash will do for the hyphen.
 
     > order 3c 4a
     Your cut (2 beats): 3c 4a
@@ -28,11 +28,11 @@ of beats is `3a-c`, where two or more dots, an ellipsis or an en dash will do fo
     "What ring? I saw no ring."
 
 ## Words that she doesn't know
-She has names for nine things: the heroine, captain, butler, spaniel, soup, ring, rose, microphone
-and clapperboard. Any other word after "a", "an" or "the" gets the same reply as a thing that you
-cut: "What vicar? I saw no vicar." She passes over her own key words, a word with a name straight
-after it ("the handsome captain"), and a short list of others such as "the end" (`idioms` in
-src/audience/question.stet).
+She knows the heroine, captain, butler, spaniel, soup, ring, rose, microphone and clapperboard, by
+those names and a few more, such as "dog" and "she". Any other word after "a", "an" or "the" gets
+the same reply as a thing that you cut: "What vicar? I saw no vicar." She passes over her own key
+words, a word with a name straight after it ("the handsome captain"), and a short list of others
+such as "the end" (`idioms` in src/audience/question.stet).
 
 That rule has a limit, since she goes by a word's place and not its meaning.
 - She may deny what she saw, or what isn't a thing at all: "What man?", "What finger?", and for "the
@@ -91,10 +91,11 @@ them. They cover the calls that return, so they don't rule out a panic. Indexes 
 the compiler doesn't prove safe are checked at run time.
 
 ## What's only tested
-- Reading a line: which command it is, which footage it names and what a question asks. Also that an
-  edit which can be made is handed on as you typed it, and which words she takes to name a thing (7).
+- Reading a line: which command it is, which footage it names, what a question asks, which of its
+  words name things (7), and whether she turns it away. Also that an edit which can be made is
+  handed on as you typed it.
 - That each beat shows what its description says.
-- Which of her beliefs answer a question, and her remarks, such as "I never saw it change hands."
+- Which of her beliefs answer a question, and other remarks, such as "I never saw it change hands."
 - That her words name nothing but what she has seen and what you've just asked about (1).
 - That she says who has a prop when she first sees it.
 - Her wording, the spelling of shot names and the wrapping of lines, and that every belief in a
