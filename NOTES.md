@@ -1,9 +1,7 @@
 # Notes
 
 ## Open questions
-- Should a line with no name or key word, such as "who didn't come?" or "hello? anyone?", get "I
-  don't follow"? It gets her retort about "not" or about one question at a time, since those come
-  before the rule on unknown words. That rule alone leaves "I don't follow" as it is.
+None.
 
 ## Rules that must always hold
 1. The viewer knows nothing from footage that I cut.
@@ -15,6 +13,10 @@
 7. Her reply about a thing that isn't in my cut never shows whether that thing is in the bin, apart
    from the limit that README.md gives.
 8. No move of the ring is both a theft and the grounds of an engagement.
+9. To a plain question, she says Yes just when her retelling of the same cut bears it out, and No
+   just when it doesn't.
+10. The counts that she lists against a love add up to her sum, and it's under 3.
+11. Her reasons for a no come only from my cut.
 
 ## Other rules
 - A microphone in the picture is what people look at, speak to and react to, whoever else is in it.
@@ -24,12 +26,15 @@
 - A pronoun counts as a name, except for "her" straight before another name, as in "her ring".
 - She answers for everyone that a question lists. "Are A and B in love?" and "are A and B engaged?"
   mean with each other.
-- She takes one question to a line, and turns the line away if any word but a lone "why" follows its
-  first "?". No other mark ends a question, not even a full-width one.
+- She takes one question to a line, and turns the line away if any word but a lone "why" or "why
+  not" follows its first "?". No other mark ends a question, not even a full-width one.
+- Alone or after a question mark, `why not` means `why`, and draws no retort.
 - She turns a question away if "who", "whom", "what" or "which" comes anywhere before "not", "never"
   or a word that ends in "n't". She skips any other denial, as in "doesn't she love him?"
-- A second question is what she objects to first, then a "not", then something that she never saw. A
-  bare `why` repeats any of those replies.
+- A second question is what she objects to first, then a "not", then something that she never saw. Those
+  come before any Yes or No, and a bare `why` repeats them.
+- Her two retorts come even where the line has no name or key word, as in "who didn't come?" or
+  "hello? anyone?"
 - She sees love where the signs from one party to another add up to 3, so one may love several.
   Longing or a declaration counts 3. Joy, a proposal, a yes to one, or giving the rose counts 2. A
   look, sorrow or asking to be carried counts 1. Boredom takes away 2, and disgust, anger or a no to
@@ -44,7 +49,6 @@
 - Whoever is seen to come by the ring, and looks guilty then or later, has stolen it. What the guilt
   reacts to makes no difference, so a theft doesn't cite that shot.
 - The ring on its velvet is in nobody's hands, so it's neither end of a handover.
-- She answers a question about feelings, speech or props by its topic, with no yes or no.
 - She forgets earlier screenings.
 - There's one print of each beat, so adding one that's already in the cut moves it.
 - A question is about the cut as it stands, screened or not. Belief numbers last until the next edit.
@@ -54,3 +58,30 @@
   so is `3a.3c`. A name that's refused is quoted with its hyphen.
 - Nothing is saved. The list after "Your cut" can be typed back after `order`.
 - The prompt, which is the only part-line, appears only when the input is a terminal.
+
+## Plain questions
+A line has to be exactly one of the forms in README.md. She answers any other by its topic, with no
+yes or no, and that includes "who's sad?", "were A and B engaged?", "does she not love him?" and
+"does he have ring?" "The flower" will do for "the rose", as it does everywhere.
+
+- A yes gives just the beliefs that say so. An engagement counts whichever of the two began it, and
+  a feeling at any moment of the cut. A prop is with whoever she last saw holding it, even the soup,
+  and the belief that says so is its last handover, or else her first sight of it being held.
+- A no about love is followed by A's loves, one about a prop by the belief that says who has it now,
+  and any other by nothing.
+- "Who" and "what" get the beliefs that a yes would give, for everyone or for both props, or else
+  "Nobody, dear." or "Nothing, dear." A `why` explains those beliefs, or repeats the remark.
+- With "why" before the question, after its question mark or as a follow-up, she leaves out the Yes
+  or No. She explains a yes belief by belief. For a no, she lists these beliefs as the retelling
+  prints and orders them, and always says the closing words:
+  1. Love: each sign for or against it from A to B, each with its count. "That makes 2, and love
+     takes 3."
+  2. Jealousy: A's anger at B, and A's loves. "It takes a glare at a rival."
+  3. An engagement: proposals by either, to anyone or to thin air. Also, between the two, either
+     way: answers to proposals, every conclusion, and the ring's last move, but no earlier one. "It
+     takes a proposal and a yes, or a ring between two people in love." She says that whether or not
+     she has seen a ring.
+  4. A theft: each move of the ring to A, and A's guilty feelings. "It takes a change of hands, and
+     then a guilty face."
+  5. A feeling: all of A's feelings, without love or jealousy. "That's all I saw in that face."
+  6. A prop: her first sight of it being held, and every handover. "I go by where I saw it last."
