@@ -54,7 +54,7 @@ pub fn parse(line: Str) -> Command {
     ["clear"] => :change(:replace(Strip()))
     ["undo"] => :undo
     ["screen" | "play" | "retell"] => :screen
-    ["why"] => :why(none)
+    ["why"] | ["why", "not"] => :why(none)
     ["why", word, ..] if word.to_int() is some(number) => :why(number)
     ["job"] => :job(none)
     ["job", word] if word.to_int() is some(number) => :job(number)
@@ -75,22 +75,26 @@ fn question_words(line: Str) -> List<Text> {
 }
 
 fn parse_question(line: Str) -> Command {
-  if flaw_in(line) is some(flaw) {
-    return :ask(Question { topic: :anything, named: [], flaw }, false)
-  }
+  (sentence, rest) = line.cut('?')
+  sequel = question_words(rest else "")
+  if sequel is not [] | ["why"] | ["why", "not"] { return turned_away(:several) }
+  if is_negative(sentence) { return turned_away(:negative) }
 
-  words = question_words(line)
+  var words = question_words(sentence)
+  if not sequel.is_empty() { words.push("why") }
   asked = question.parse(words) else return :unknown
   :ask(asked, words.has("why"))
 }
 
-// This takes the line and not its words, since the marks matter.
-fn flaw_in(line: Str) -> Flaw? {
-  if line.cut('?').1 is some(rest) and question_words(rest) is not [] | ["why"] { return :several }
+fn turned_away(flaw: Flaw) -> Command {
+  :ask(Question { topic: :anything, named: [], flaw }, false)
+}
 
-  words = question_words(line.lower_ascii().replace("n't", "n not").replace("n’t", "n not"))
-  at = try words.find_where(word => word is "who" | "whom" | "what" | "which")
-  if words[at..].any(word => word is "not" | "never") { :negative } else { none }
+// This takes the sentence and not its words, since the apostrophes matter.
+fn is_negative(sentence: Str) -> Bool {
+  words = question_words(sentence.lower_ascii().replace("n't", "n not").replace("n’t", "n not"))
+  at = words.find_where(word => word is "who" | "whom" | "what" | "which") else return false
+  words[at..].any(word => word is "not" | "never")
 }
 
 fn parse_splice(words: [Text]) -> Edit {

@@ -199,12 +199,28 @@ test "she turns away just the lines that go on after a question mark" (
     for line in ["{asked}{mark}{more}", "{asked}{mark}{more}{mark}"] {
       if more == "" or more == "why" {
         expect reply([line]) == reply(["{asked} {more}"])
+      } else if more is "why not" | "why ‘not’" {
+        expect reply([line]) == reply(["{asked} why"])
       } else {
         expect reply([line]) == one_at_a_time
         expect reply([line, "why"]) == one_at_a_time
       }
     }
   }
+}
+
+test "why not means why, alone or after a question mark" {
+  asked = each("who does she love", "does she love the dog", "who doesn't she love", "hello")
+  why_not = each("why not", "Why not?", "why, NOT?!")
+  expect reply([why_not]) == reply(["why"])
+  expect reply([asked, why_not]) == reply([asked, "why"])
+  expect reply(["{asked}? {why_not}"]) == reply(["{asked}? why"])
+}
+
+test "anywhere else, the not of why not is a word like any other" {
+  expect reply(["who does she love, why not?"]) == ask_what_i_saw
+  expect reply(["who does she love? {each("why not him", "not", "why why not")}"]) == one_at_a_time
+  expect reply(["why not 3"]).contains("I don't follow")
 }
 
 test "a question mark makes no difference to a command" {
