@@ -1,5 +1,6 @@
 // Works out what the player meant by a line.
 import unicode
+import ./audience/plain
 import ./audience/question { Flaw, Question }
 import ./notation
 import ./strip { Spot, Strip }
@@ -81,9 +82,10 @@ fn parse_question(line: Str) -> Command {
   if is_negative(sentence) { return turned_away(:negative) }
 
   var words = question_words(sentence)
+  form = plain.parse(words)
   if not sequel.is_empty() { words.push("why") }
   asked = question.parse(words) else return :unknown
-  :ask(asked, words.has("why"))
+  :ask(Question { ..asked, plain: form }, words.has("why"))
 }
 
 fn turned_away(flaw: Flaw) -> Command {

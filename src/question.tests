@@ -14,8 +14,9 @@ fn answer(text: Str, cut: Str = "3a-b 1b 3c 4a-b 9b-c 6a") -> List<Text> {
 }
 
 fn answer_after(screened: Screening, text: Str) -> List<Text> {
-  asked = parse(command.words_of(text)) else panic("not a question")
-  given = asked.answer(screened.beliefs)
+  meant = command.parse(text) catch _ { panic("not a question") }
+  :ask(asked, wants_reasons) = meant else panic("not a question")
+  given = asked.answer(screened.beliefs, wants_reasons)
   var sentences = List<Text>()
   if given.remark is some(remark) { sentences.push(remark) }
   for index in given.beliefs {
@@ -30,14 +31,14 @@ test "word order says which way love runs" {
   his = "The captain is in love with the heroine"
   expect answer(each("Who loves whom?", "is anyone in love")) == [hers, his]
   expect answer(
-    each("Who does the heroine love?", "who's she in love with", "does she love the mic")
+    each("Who does the heroine love?", "who's she in love with", "has she loved the mic")
   ) == [hers]
   expect answer(
     each("Who loves the heroine?", "who is loved by the captain", "are she and the captain in love")
   ) == [his]
-  expect answer("Does she love him?")
+  expect answer("Does she really love him?")
     == ["I didn't see that, but I'll tell you what I did see.", hers]
-  expect answer("Does the butler love her?") == ["I saw nothing of the kind."]
+  expect answer("Does the butler really love her?") == ["I saw nothing of the kind."]
 }
 
 test "love is turned around by a passive, and not by the word by" {
@@ -142,7 +143,7 @@ test "each topic has its own beliefs" {
   expect answer("What did she say?") == ["The heroine says yes to the captain"]
   expect answer("Who stole the ring?") == ["The butler stole the ring from the captain"]
   expect answer("Who is jealous?", "3b 1a 10a 2d") == ["The captain is jealous of the butler"]
-  expect answer(each("Are they engaged?", "Will she marry him?"))
+  expect answer(each("Are they engaged?", "Would she marry him?"))
     == ["The captain proposes to the heroine", "The captain is going to marry the heroine"]
   expect answer(each("Who has the ring?", "Where's the ring?"), "13a 3a 6a")
     == ["The captain has the ring", "The ring passes from the captain to the heroine"]
@@ -153,9 +154,9 @@ test "each topic has its own beliefs" {
   ]
 }
 
-test "a roundabout question gets the same answer as a plain one" {
-  (roundabout, plain) = each(
-    ("Does she love her microphone?", "Does she love the microphone?"),
+test "a roundabout question gets the same answer as a simpler one" {
+  (roundabout, simpler) = each(
+    ("Does she love her microphone?", "Has she loved the microphone?"),
     ("Does she love him or the microphone?", "Who does she love?"),
     ("Does the butler know who she loves?", "Who does she love?"),
     ("Does she want to marry him?", "Are they engaged?"),
@@ -169,7 +170,7 @@ test "a roundabout question gets the same answer as a plain one" {
     ("What do he and the heroine say to each other?", "What is said between him and her?"),
     ("What did you think?", "What happened?"),
   )
-  expect answer(roundabout) == answer(plain)
+  expect answer(roundabout) == answer(simpler)
 }
 
 test "a leading question gets nothing from footage that was cut" {
@@ -187,7 +188,7 @@ test "she saw no such thing as a word that she doesn't know" {
   expect answer("Does the vicar love the dog?") == ["What vicar? I saw no vicar."]
   expect answer("Does the dog love the vicar?") == ["What dog? I saw no dog."]
   expect answer("Did he give an usher her ring?") == ["What usher? I saw no usher."]
-  expect answer("Does the handsome captain love her?") == answer("Does the captain love her?")
+  expect answer("Does the handsome captain love her?") == answer("Has the captain loved her?")
   expect command.parse("open the door") == :unknown
 }
 
@@ -225,6 +226,14 @@ test "her reply is the same for a thing that was cut as for one that was never f
       "did you see a #",
       "is an # jealous of 1",
       "does 1 love the #",
+      "why isn't the # in love with 1",
+      "is the # engaged to 1",
+      "won't 1 marry the #",
+      "did the # steal the ring",
+      "is the # happy",
+      "is 1 bored by the #",
+      "does the # have the rose",
+      "does 1 have the #",
       "why is the # loved by 1",
       "did 1 give the ring to the #",
       "did he give the # her rose",

@@ -26,16 +26,10 @@ pub fn Screening.new(take cut: Strip) -> Screening {
   Screening { cut, beliefs }
 }
 
-pub fn Screening.ideas(self) -> List<Idea> {
-  @beliefs.filter_map(belief => if belief is :event(seen) { some(seen.idea) } else { none })
-}
+pub fn Screening.ideas(self) -> List<Idea> { @beliefs.filter_map(belief => belief.idea()) }
 
 pub fn Screening.verdicts(self) -> List<story.Verdict> {
-  @beliefs.filter_map(belief => if belief is :conclusion(found) {
-    some(found.verdict)
-  } else {
-    none
-  })
+  @beliefs.filter_map(belief => belief.verdict())
 }
 
 fn Screening.sources(self, belief: Belief) -> List<BeatId> {
@@ -86,7 +80,7 @@ pub fn Screening.retell(self) -> List<Text> {
 }
 
 pub fn Screening.reply(self, asked: Question, wants_reasons: Bool) -> List<Text> {
-  answer = asked.answer(@beliefs)
+  answer = asked.answer(@beliefs, wants_reasons)
   var lines = List<Text>()
   if answer.remark is some(remark) { lines.push("\"{remark}\"") }
   for index in answer.beliefs {

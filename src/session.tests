@@ -117,7 +117,8 @@ test "the rough cut has the heroine longing for the microphone, until it's cut o
 }
 
 test "a name in curly quotes is still a name" {
-  expect reply(["does she love the “captain”?"]).starts_with("\"I didn't see that")
+  expect reply(["does she love the “captain”?"]).starts_with("\"No, dear.\" 11.")
+  expect reply(["has she loved the “captain”?"]).starts_with("\"I didn't see that")
 }
 
 test "a question means the same, whatever marks but ? stand between its words" (drawn: Char) {

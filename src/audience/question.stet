@@ -2,7 +2,9 @@
 pub module
 
 import ./film { Prop, Thing }
+import ./plain { Plain }
 import ./story { Verdict }
+import ./straight
 import ./viewer { Belief }
 import ./watching { Idea, Impression }
 
@@ -22,6 +24,7 @@ pub data Question {
   who: List<Thing> = [],
   whom: List<Thing> = [],
   flaw: Flaw? = none,
+  plain: Plain? = none,  // If there is one, she answers it and ignores the topic.
 }
 
 // What makes her turn a question away, whatever is in the cut.
@@ -33,7 +36,7 @@ pub table Flaw | retort: Str {
 // What she says first, if anything, and then the positions of the beliefs that she gives.
 pub data Answer { remark: Text?, beliefs: List<Size> }
 
-table thing_called(word: Str) -> Thing? {
+pub table thing_called(word: Str) -> Thing? {
   "heroine" or "she" or "her" or "woman" or "lady" or "girl" => :heroine
   "captain" or "he" or "him" or "hero" or "suitor" => :captain
   "butler" or "servant"                     => :butler
@@ -191,7 +194,7 @@ spec fn is_unseen(name: Name, beliefs: [Belief]) -> Bool {
   not (name.thing is some(thing) and beliefs.any(belief => belief.mentions(thing)))
 }
 
-pub fn Question.answer(self, beliefs: [Belief]) -> Answer {
+pub fn Question.answer(self, beliefs: [Belief], wants_reasons: Bool) -> Answer {
   claim every index in result.beliefs { index < beliefs.size }
   claim if @flaw is some(flaw) { result == Answer { remark: flaw.retort, beliefs: [] } }
 
@@ -207,6 +210,8 @@ pub fn Question.answer(self, beliefs: [Belief]) -> Answer {
       return Answer { remark: never_saw(name.word), beliefs: [] }
     }
   }
+
+  if @plain is some(asked) and not wants_reasons { return straight.answer(asked, beliefs) }
 
   exact = @find_answers(beliefs)
   if @topic == :props
@@ -238,12 +243,7 @@ fn never_saw(word: Str) -> Text {
 fn Question.names(self, thing: Thing) -> Bool { @named.any(name => name.thing == thing) }
 
 fn Question.find_answers(self, beliefs: [Belief]) -> List<Size> {
-  var found = List<Size>()
-  for index, belief in beliefs {
-    if @is_answered_by(belief) { found.push(index) }
-  }
-
-  found
+  viewer.positions_where(beliefs, belief => @is_answered_by(belief))
 }
 
 fn Question.is_answered_by(self, belief: Belief) -> Bool {

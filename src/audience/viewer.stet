@@ -7,7 +7,7 @@ import ./evidence {
 import ./film { Beat, Thing }
 import ./reasons { are_grounds, is_warranted }
 import ./story { Conclusion, Verdict }
-import ./watching { Impression }
+import ./watching { Idea, Impression }
 
 pub type Belief = cast(List<Impression>) | event(Impression) | conclusion(Conclusion)
 
@@ -80,6 +80,23 @@ fn is_event(seen: Impression, before: [Impression]) -> Bool {
     :holds(_, prop) => not before.any(other => other.idea is :holds(_, held) and held == prop)
     else => true
   }
+}
+
+pub fn Belief.idea(self) -> Idea? {
+  if self is :event(seen) { seen.idea } else { none }
+}
+
+pub fn Belief.verdict(self) -> Verdict? {
+  if self is :conclusion(found) { found.verdict } else { none }
+}
+
+pub fn positions_where(beliefs: [Belief], is_wanted: fn(Belief) -> Bool) -> List<Size> {
+  var found = List<Size>()
+  for index, belief in beliefs {
+    if is_wanted(belief) { found.push(index) }
+  }
+
+  found
 }
 
 // Whether the belief rests on this impression.

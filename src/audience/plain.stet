@@ -1,0 +1,87 @@
+// Reads the few forms of question that get a straight answer. A wrong No is worse than a list, so
+// each word of the line has to be part of the form.
+pub module
+
+import ./film { Feeling, Prop, Thing }
+import ./question { thing_called }
+
+// Something that the editor puts to her, for a yes or a no.
+pub type Guess =
+  | loves(Thing, Thing)
+  | jealous_of(Thing, Thing)
+  | engaged(Thing, Thing)
+  | stole_ring(Thing)
+  | feels(Thing, Feeling, about: Thing?)  // With none, the feeling may be about anything.
+  | has(Thing, Prop)
+
+pub type Plain = whether(Guess)
+
+// `words` are those before any question mark.
+pub fn parse(words: [Text]) -> Plain? {
+  match words {
+    [first, "t", ..] => :whether(try guess(try affirmative(first), words[2..]))
+    [verb, ..] => :whether(try guess(verb, words[1..]))
+    [] => none
+  }
+}
+
+// An apostrophe ends a word, so "isn't" comes as "isn" and "t".
+table affirmative(word: Str) -> Str? {
+  "isn"   => "is"
+  "wasn"  => "was"
+  "aren"  => "are"
+  "doesn" => "does"
+  "didn"  => "did"
+  "won"   => "will"
+  else    => none
+}
+
+fn guess(verb: Str, words: [Text]) -> Guess? {
+  size = if words is ["the", ..] { 2 } else { 1 }
+  who = try name(words.first_items(size))
+  rest = words[size..]
+  match (verb, rest) {
+    ("does" | "did", ["love", ..]) => :loves(who, try name(rest[1..]))
+    ("is" | "was", ["in", "love", "with", ..]) => :loves(who, try name(rest[3..]))
+    ("is" | "was", ["jealous", "of", ..]) => :jealous_of(who, try name(rest[2..]))
+    ("is" | "was", ["engaged", "to", ..]) => :engaged(who, try name(rest[2..]))
+    ("are", ["and", .., "engaged"]) => :engaged(who, try name(rest[1..rest.size - 1]))
+    ("will", ["marry", ..]) => :engaged(who, try name(rest[1..]))
+    ("is" | "was", ["going", "to", "marry", ..]) => :engaged(who, try name(rest[3..]))
+    ("did", ["steal", "the", "ring"]) => :stole_ring(who)
+    ("is" | "was", _) => mood(who, rest)
+    ("does", ["have", ..]) => :has(who, try prop(rest[1..]))
+    else => none
+  }
+}
+
+fn mood(who: Thing, words: [Text]) -> Guess? {
+  feeling = try feeling_called(try words.first())
+  match words {
+    [_] => :feels(who, feeling, none)
+    [_, "with" | "at" | "about" | "by", ..] => :feels(who, feeling, try name(words[2..]))
+    else => none
+  }
+}
+
+table feeling_called(word: Str) -> Feeling? {
+  "happy"     => :joy
+  "sad"       => :sorrow
+  "angry"     => :anger
+  "bored"     => :boredom
+  "disgusted" => :disgust
+  "guilty"    => :guilt
+  else        => none
+}
+
+fn name(words: [Text]) -> Thing? {
+  match words {
+    [word] | ["the", word] => thing_called(word)
+    else => none
+  }
+}
+
+fn prop(words: [Text]) -> Prop? {
+  ["the", word] = words else return none
+  Prop.all.first_where(held => thing_called(word) == held.thing)
+}

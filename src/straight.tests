@@ -1,0 +1,127 @@
+import ./command
+import ./helpers { named }
+import ./screening { Screening }
+
+const rough_cut = "1a 3a-b 1b 3c 4a-b 9b 6a"
+const moods = "5b 2b 6c 8a 4c 7c"
+const heist = "1a 10a 4a 6a 9b-c"
+
+const yes = `"Yes, dear."`
+const no = `"No, dear."`
+
+fn reply(line: Str, cut: Str = rough_cut) -> List<Text> {
+  meant = command.parse(line) catch _ { panic("not a question") }
+  :ask(asked, wants_reasons) = meant else panic("not a question")
+  Screening(named(cut)).reply(asked, wants_reasons)
+}
+
+test "a yes to love gives that love, and a no gives the ones that there are" {
+  expect reply(each("does he love her?", "Wasn't the captain in love with heroine")) == [
+    yes,
+    " 12. The captain is in love with the heroine. Well, who wouldn't be?",
+    "     [3a-b 1b 3c 4a]",
+  ]
+  expect reply(each("Is the heroine in love with the captain?", "doesn’t she love him?")) == [
+    no,
+    " 11. The heroine is in love with the microphone. Tall, dark, and such a good",
+    "     listener. [1b 3c 4a]",
+  ]
+  expect reply("did the butler love her?") == [no]
+}
+
+test "jealousy runs one way" {
+  expect reply("is he jealous of the butler?", "3b 1a 10a 2d")
+    == [yes, "  8. The captain is jealous of the butler. There'll be a duel. [3b 1a 10a 2d]"]
+  expect reply("is the butler jealous of him?", "3b 1a 10a 2d") == [no]
+}
+
+test "an engagement is the same whichever of them began it" {
+  line = each(
+    "won't she marry him?",
+    "will he marry her?",
+    "is she engaged to the captain?",
+    "aren't the heroine and the captain engaged?",
+    "was he going to marry her?",
+  )
+  expect reply(line)
+    == [yes, " 13. The captain is going to marry the heroine. I shall need a hat. [3c 4a-b]"]
+  expect reply(line, "3c 5a") == [no]
+}
+
+test "only the thief stole the ring" {
+  expect reply("did the butler steal the ring?", heist) == [
+    yes,
+    " 10. The butler stole the ring from the heroine. It's always the quiet ones.",
+    "     [6a 9b-c]",
+  ]
+  expect reply(each("did she steal the ring?", "is she engaged to the butler?"), heist) == [no]
+}
+
+test "a feeling may be at any moment, but has to be about whoever is named" {
+  expect reply("is she sad?", moods) == [
+    yes,
+    "  2. The heroine grieves over something, but I came in too late to see what.",
+    "     [5b]",
+  ]
+  expect reply("was she sad about the captain?", moods) == [no]
+  expect reply("is she angry {each("with", "at", "about", "by")} him?", moods)
+    == [yes, "  4. The heroine is furious with the captain. [2b 6c]"]
+  expect reply("is she angry?") == [no]
+}
+
+test "a prop is with whoever she last saw holding it" {
+  expect reply("does the captain have the ring?")
+    == [no, " 10. The ring passes from the butler to the heroine. [9b 6a]"]
+  expect reply("does the soup have the ring?", "3a 11b 13a 14a")
+    == [yes, "  4. The captain drops the ring in the soup. [3a 11b]"]
+  expect reply("does he have the {each("rose", "flower")}?", "3a 11b 13a 14a")
+    == [yes, "  5. The captain has the rose. [13a]"]
+  expect reply("does she have the ring?", "1a 14a") == [no]
+}
+
+test "what she never saw comes before a yes or a no" {
+  expect reply("does she love the dog?") == [`"What dog? I saw no dog."`]
+  expect reply("does he have the rose?") == [`"What rose? I saw no rose."`]
+  expect reply("is the vicar sad?") == [`"What vicar? I saw no vicar."`]
+  expect reply("is he sad?", "5b") == [`"Whom do you mean by 'he', dear?"`]
+  expect reply("is she sad? is he?") == [`"One question at a time, dear."`]
+}
+
+test "a line that isn't exactly a plain question is answered by its topic" {
+  expect reply("{each("did", "didn't")} the captain have the ring?") == [
+    "  2. The captain has the ring. [3a]",
+    "  9. The ring passes from the captain to the butler. [3a 9b]",
+    " 10. The ring passes from the butler to the heroine. [9b 6a]",
+  ]
+  expect reply("does she love the microphone or the captain?") == reply("who does she love?")
+}
+
+test "a word more, a word less or a word out of place makes a question no longer plain" {
+  line = each(
+    "well does she love him",
+    "does she love him now",
+    "does she not love him",
+    "does she love",
+    "does she love the",
+    "does she love her microphone",
+    "does the handsome captain love her",
+    "does she love a captain",
+    "doesnt she love him",
+    "isn she in love with him",
+    "is she jealous",
+    "were she and he engaged",
+    "are she and engaged",
+    "are she and he and the butler engaged",
+    "did she marry him",
+    "does he steal the ring",
+    "did he steal the rose",
+    "is she sad about",
+    "is she bored of him",
+    "is she furious",
+    "does he have ring",
+    "does he have the soup",
+    "is the",
+  )
+  meant = command.parse(line)
+  expect not (meant is :ask(asked, _) and asked.plain is not none)
+}
