@@ -26,7 +26,7 @@ test "it prompts only at a terminal, and answers each line as it comes" with sce
 
     game = start_command("", has_terminal: true)
     game.type_text("who has the ring?\n")
-    expect becomes_true(1s, () => game.terminal_output().contains("The captain has the ring."))
+    expect becomes_true(1s, () => game.terminal_output().contains("from the butler to the heroine"))
     expect becomes_true(1s, () => game.terminal_output().ends_with("\n> "))
     game.type_text("quit\n")
     expect game.wait_for_exit(1s) == 0

@@ -145,7 +145,7 @@ test "each topic has its own beliefs" {
   expect answer("Who is jealous?", "3b 1a 10a 2d") == ["The captain is jealous of the butler"]
   expect answer(each("Are they engaged?", "Would she marry him?"))
     == ["The captain proposes to the heroine", "The captain is going to marry the heroine"]
-  expect answer(each("Who has the ring?", "Where's the ring?"), "13a 3a 6a")
+  expect answer(each("Who had the ring?", "Where's the ring?"), "13a 3a 6a")
     == ["The captain has the ring", "The ring passes from the captain to the heroine"]
   expect answer("Tell me about the soup", "1b 11a 8c 7b") == [
     "There was a heroine, a soup, a butler and a captain",
@@ -234,6 +234,8 @@ test "her reply is the same for a thing that was cut as for one that was never f
       "is 1 bored by the #",
       "does the # have the rose",
       "does 1 have the #",
+      "who is angry at the #",
+      "what is the # holding",
       "why is the # loved by 1",
       "did 1 give the ring to the #",
       "did he give the # her rose",
@@ -262,11 +264,11 @@ test "a key word, or a word for a part of the film or the cast, is no stranger t
 }
 
 test "she denies a handover only if she didn't see it" {
-  expect answer("Who has the rose?", "13a 3a 6b")
+  expect answer("Who had the rose?", "13a 3a 6b")
     == ["The captain has the rose", "The rose passes from the captain to the heroine"]
-  expect answer("Who has the ring?", "13a 3a 6b")
+  expect answer("Who had the ring?", "13a 3a 6b")
     == ["I never saw it change hands.", "The captain has the ring"]
-  expect answer("Who has the ring?", "6a 9b-c").last()
+  expect answer("Who had the ring?", "6a 9b-c").last()
     == "The butler stole the ring from the heroine"
 }
 

@@ -79,11 +79,36 @@ test "a prop is with whoever she last saw holding it" {
   expect reply("does she have the ring?", "1a 14a") == [no]
 }
 
+test "who and what get the beliefs that a yes would give" {
+  expect reply(each("who is sad?", "Who was sad"), moods) == [
+    "  2. The heroine grieves over something, but I came in too late to see what.",
+    "     [5b]",
+    "  6. The captain grieves over the heroine. [4c 7c]",
+  ]
+  expect reply("who is angry with him?", moods)
+    == ["  4. The heroine is furious with the captain. [2b 6c]"]
+  expect reply("who has the ring?")
+    == [" 10. The ring passes from the butler to the heroine. [9b 6a]"]
+  expect reply("what is he holding?", "3a 11b 13a 14a") == ["  5. The captain has the rose. [13a]"]
+  expect reply("what is the captain holding?", "6a 13a 3a") == [
+    "  3. The captain has the rose. [13a]",
+    "  4. The ring passes from the heroine to the captain. [6a 3a]",
+  ]
+}
+
+test "with no such beliefs, who gets nobody and what gets nothing" {
+  expect reply("who is sad?") == [`"Nobody, dear."`]
+  expect reply("who has the ring?", "1a 14a") == [`"Nobody, dear."`]
+  expect reply("what is the butler holding?", each(rough_cut, "8a")) == [`"Nothing, dear."`]
+}
+
 test "what she never saw comes before a yes or a no" {
   expect reply("does she love the dog?") == [`"What dog? I saw no dog."`]
   expect reply("does he have the rose?") == [`"What rose? I saw no rose."`]
   expect reply("is the vicar sad?") == [`"What vicar? I saw no vicar."`]
   expect reply("is he sad?", "5b") == [`"Whom do you mean by 'he', dear?"`]
+  expect reply("who has the rose?") == [`"What rose? I saw no rose."`]
+  expect reply("who isn't sad?") == [`"Ask me what I saw, dear, not what I didn't."`]
   expect reply("is she sad? is he?") == [`"One question at a time, dear."`]
 }
 
@@ -121,6 +146,14 @@ test "a word more, a word less or a word out of place makes a question no longer
     "does he have ring",
     "does he have the soup",
     "is the",
+    "who's sad",
+    "who isn‘t sad",
+    "who is jealous",
+    "who is sad now",
+    "who had the ring",
+    "who has the soup",
+    "what was he holding",
+    "what is holding",
   )
   meant = command.parse(line)
   expect not (meant is :ask(asked, _) and asked.plain is not none)

@@ -14,11 +14,24 @@ pub type Guess =
   | feels(Thing, Feeling, about: Thing?)  // With none, the feeling may be about anything.
   | has(Thing, Prop)
 
-pub type Plain = whether(Guess)
+// "Who" makes the same guess of everyone, and "what" makes it of each prop.
+pub type Plain = whether(Guess) | who(List<Guess>) | what(List<Guess>)
 
 // `words` are those before any question mark.
 pub fn parse(words: [Text]) -> Plain? {
   match words {
+    ["who", "is" | "was", ..] => {
+      (feeling, about) = try mood(words[2..])
+      :who(Thing.all.map(who => Guess.feels(who, feeling, about)))
+    }
+    ["who", "has", ..] => {
+      held = try prop(words[2..])
+      :who(Thing.all.map(who => Guess.has(who, held)))
+    }
+    ["what", "is", .., "holding"] => {
+      who = try name(words[2..words.size - 1])
+      :what(Prop.all.map(held => Guess.has(who, held)))
+    }
     [first, "t", ..] => :whether(try guess(try affirmative(first), words[2..]))
     [verb, ..] => :whether(try guess(verb, words[1..]))
     [] => none
@@ -49,17 +62,21 @@ fn guess(verb: Str, words: [Text]) -> Guess? {
     ("will", ["marry", ..]) => :engaged(who, try name(rest[1..]))
     ("is" | "was", ["going", "to", "marry", ..]) => :engaged(who, try name(rest[3..]))
     ("did", ["steal", "the", "ring"]) => :stole_ring(who)
-    ("is" | "was", _) => mood(who, rest)
+    ("is" | "was", _) => {
+      (feeling, about) = try mood(rest)
+      :feels(who, feeling, about)
+    }
     ("does", ["have", ..]) => :has(who, try prop(rest[1..]))
     else => none
   }
 }
 
-fn mood(who: Thing, words: [Text]) -> Guess? {
+// A feeling, and what it has to be about, if anything.
+fn mood(words: [Text]) -> (Feeling, Thing?)? {
   feeling = try feeling_called(try words.first())
   match words {
-    [_] => :feels(who, feeling, none)
-    [_, "with" | "at" | "about" | "by", ..] => :feels(who, feeling, try name(words[2..]))
+    [_] => (feeling, none)
+    [_, "with" | "at" | "about" | "by", ..] => (feeling, some(try name(words[2..])))
     else => none
   }
 }

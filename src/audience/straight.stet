@@ -6,8 +6,15 @@ import ./story { Relation, Verdict }
 import ./viewer { Belief, positions_where }
 
 pub fn answer(asked: Plain, beliefs: [Belief]) -> Answer {
-  :whether(guess) = asked
-  support = support_for(guess, beliefs)
+  match asked {
+    :whether(guess) => yes_or_no(guess, beliefs)
+    :who(guesses) => list_or_deny(guesses, "Nobody, dear.", beliefs)
+    :what(guesses) => list_or_deny(guesses, "Nothing, dear.", beliefs)
+  }
+}
+
+fn yes_or_no(guess: Guess, beliefs: [Belief]) -> Answer {
+  support = positions_where(beliefs, belief => says_so(belief, guess, beliefs))
   if support.is_empty() {
     Answer { remark: "No, dear.", beliefs: instead_of(guess, beliefs) }
   } else {
@@ -15,9 +22,14 @@ pub fn answer(asked: Plain, beliefs: [Belief]) -> Answer {
   }
 }
 
-// The positions of the beliefs that say so.
-fn support_for(guess: Guess, beliefs: [Belief]) -> List<Size> {
-  positions_where(beliefs, belief => match guess {
+fn list_or_deny(guesses: [Guess], denial: Str, beliefs: [Belief]) -> Answer {
+  support =
+    positions_where(beliefs, belief => guesses.any(guess => says_so(belief, guess, beliefs)))
+  Answer { remark: if support.is_empty() { denial } else { none }, beliefs: support }
+}
+
+fn says_so(belief: Belief, guess: Guess, beliefs: [Belief]) -> Bool {
+  match guess {
     :loves(who, whom) => belief.verdict() == Verdict { who, relation: :loves, whom }
     :jealous_of(who, whom) => belief.verdict() == Verdict { who, relation: :jealous_of, whom }
     :engaged(one, other) => belief.verdict()?.relation == :engaged_to and joins(belief, one, other)
@@ -27,7 +39,7 @@ fn support_for(guess: Guess, beliefs: [Belief]) -> List<Size> {
       and felt == feeling
       and (about is none or about == cause)
     :has(who, prop) => holder_in(belief, prop) == who and is_last_word_on(belief, prop, beliefs)
-  })
+  }
 }
 
 // What she adds to a no.
