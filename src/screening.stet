@@ -84,9 +84,11 @@ pub fn Screening.reply(self, asked: Question, wants_reasons: Bool) -> List<Text>
   var lines = List<Text>()
   if answer.remark is some(remark) { lines.push("\"{remark}\"") }
   for index in answer.beliefs {
-    lines += if wants_reasons { @explain(index) } else { @report(index) }
+    lines += if wants_reasons and answer.closing is none { @explain(index) } else { @report(index) }
+    if answer.closing is some(:sum(_)) { lines.push("     Counts {@beliefs[index].warmth()}.") }
   }
 
+  if answer.closing is some(closing) { lines.push("\"{voice.close(closing)}\"") }
   lines
 }
 

@@ -144,6 +144,14 @@ test "a bare why follows up the last question, about the cut as it now stands" {
   expect not reply([asked, "drop 3c", "why?"]).contains("microphone")
 }
 
+test "a bare why asks why not, or why, as the cut now stands" {
+  asked = "Is the heroine in love with the captain?"
+  expect reply([asked, each("why", "why not")])
+    == "8. The heroine says yes to the captain. [3c 4b] Counts 2. \"That makes 2, and love takes 3.\""
+  expect reply([asked, "drop 3c", "why not"]).contains("I weighed every sign, for and against.")
+  expect reply([asked, "order 1a", "why not"]) == `"What captain? I saw no captain."`
+}
+
 const ask_what_i_saw = `"Ask me what I saw, dear, not what I didn't."`
 
 test "she won't be asked what she didn't see" {

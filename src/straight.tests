@@ -102,6 +102,96 @@ test "with no such beliefs, who gets nobody and what gets nothing" {
   expect reply("what is the butler holding?", each(rough_cut, "8a")) == [`"Nothing, dear."`]
 }
 
+test "why explains a yes, without the Yes" {
+  line = each("why is she disgusted by the butler?", "isn't she disgusted? why not?")
+  expect reply(line, moods) == [
+    "  5. The heroine is revolted by the butler. [8a 4c]",
+    "   - People react to whatever came before.",
+    "       8a  The butler stands by, like furniture.",
+    "       4c  A sneeze is coming. Her lip curls horribly.       <- disgust",
+  ]
+}
+
+test "why explains the answer to who or what, or repeats the remark" {
+  expect reply("who has the ring? why?") == Screening(named(rough_cut)).why(10)
+  expect reply("why, what is she holding?") == Screening(named(rough_cut)).why(10)
+  expect reply("who is sad? why not?") == [`"Nobody, dear."`]
+  expect reply("what is he holding? why?") == [`"Nothing, dear."`]
+}
+
+const spurned = "3a-b 4a 6a 3c 11a 5a"
+
+test "she counts up the signs of a love that didn't take" {
+  expect reply("why doesn't she love him?", spurned) == [
+    "  5. The heroine longs for the captain. [3b 4a]",
+    "     Counts 3.",
+    "  8. The heroine says no to the captain. [3c 5a]",
+    "     Counts -3.",
+    `"That makes 0, and love takes 3."`,
+  ]
+  expect reply("does she love the soup? why not?", spurned) == [`"That makes 0, and love takes 3."`]
+  expect reply("why doesn't she love him?", moods).last() == `"That makes -3, and love takes 3."`
+}
+
+test "her reasons against jealousy are the glare and the loves" {
+  expect reply("why isn't she jealous of him?", moods)
+    == ["  4. The heroine is furious with the captain. [2b 6c]", `"It takes a glare at a rival."`]
+  expect reply("why isn't he jealous of the butler?")
+    == reply("who does he love?") + [`"It takes a glare at a rival."`]
+}
+
+const it_takes_a_proposal = `"It takes a proposal and a yes, or a ring between two people in love."`
+
+test "her reasons against an engagement are the proposals, and what passed between the two" {
+  expect reply("why aren't she and the captain engaged?", spurned) == [
+    "  6. The ring passes from the captain to the heroine. [3a 6a]",
+    "  7. The captain proposes to the soup. [3c 11a]",
+    "  8. The heroine says no to the captain. [3c 5a]",
+    "  9. The captain is in love with the heroine. Well, who wouldn't be? [3a-b 4a]",
+    " 10. The heroine answered the captain's proposal, but it was put to another.",
+    "     Awkward. [3c 11a 5a]",
+    it_takes_a_proposal,
+  ]
+  expect reply("is she engaged to the butler? why not", heist) == [
+    "  6. The ring passes from the heroine to the butler. [6a 9b]",
+    "  8. The heroine is in love with the butler. One could do worse than a man who",
+    "     dusts. [10a 4a]",
+    "  9. The butler is in love with the heroine. All those years of handing her",
+    "     things. [1a 10a]",
+    " 10. The butler stole the ring from the heroine. It's always the quiet ones.",
+    "     [6a 9b-c]",
+    it_takes_a_proposal,
+  ]
+  expect reply("why won't she marry him?", "1a 3c")
+    == ["  2. The captain proposes to thin air. [3c]", it_takes_a_proposal]
+
+  // The ring has moved on since it passed between them.
+  expect reply("why won't she marry the butler?", "9b 6a 11b") == [it_takes_a_proposal]
+}
+
+test "her reasons against a theft are the ring's moves and the guilty faces" {
+  expect reply("why didn't the butler steal the ring?", "1a 9c 6a 9b") == [
+    "  2. The butler feels guilty about the heroine. [1a 9c]",
+    "  4. The ring passes from the heroine to the butler. [6a 9b]",
+    `"It takes a change of hands, and then a guilty face."`,
+  ]
+}
+
+test "her reasons against a feeling are all that she saw in the face" {
+  expect reply("is she angry? why")
+    == ["  7. The heroine longs for the microphone. [3c 4a]", `"That's all I saw in that face."`]
+}
+
+test "her reasons against a holder are everywhere that the prop has been" {
+  expect reply("does the captain have the ring? why") == [
+    "  2. The captain has the ring. [3a]",
+    "  9. The ring passes from the captain to the butler. [3a 9b]",
+    " 10. The ring passes from the butler to the heroine. [9b 6a]",
+    `"I go by where I saw it last."`,
+  ]
+  expect reply("why doesn't she have the ring?", "1a 14a") == [`"I go by where I saw it last."`]
+}
+
 test "what she never saw comes before a yes or a no" {
   expect reply("does she love the dog?") == [`"What dog? I saw no dog."`]
   expect reply("does he have the rose?") == [`"What rose? I saw no rose."`]
@@ -146,6 +236,9 @@ test "a word more, a word less or a word out of place makes a question no longer
     "does he have ring",
     "does he have the soup",
     "is the",
+    "does she love him why",
+    "why why is she sad",
+    "why not is she sad",
     "who's sad",
     "who isn‘t sad",
     "who is jealous",

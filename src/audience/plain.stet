@@ -19,6 +19,10 @@ pub type Plain = whether(Guess) | who(List<Guess>) | what(List<Guess>)
 
 // `words` are those before any question mark.
 pub fn parse(words: [Text]) -> Plain? {
+  form(if words is ["why", ..] { words[1..] } else { words })
+}
+
+fn form(words: [Text]) -> Plain? {
   match words {
     ["who", "is" | "was", ..] => {
       (feeling, about) = try mood(words[2..])

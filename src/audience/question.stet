@@ -33,8 +33,12 @@ pub table Flaw | retort: Str {
   negative     | "Ask me what I saw, dear, not what I didn't."
 }
 
-// What she says first, if anything, and then the positions of the beliefs that she gives.
-pub data Answer { remark: Text?, beliefs: List<Size> }
+// What she says first, if anything, and then the positions of the beliefs that she gives. Only her
+// reasons for a no have a closing.
+pub data Answer { remark: Text?, beliefs: List<Size>, closing: Closing? = none }
+
+// She ends with the sum of the signs of love that she has listed, or else with set words.
+pub type Closing = sum(Int) | words(Text)
 
 pub table thing_called(word: Str) -> Thing? {
   "heroine" or "she" or "her" or "woman" or "lady" or "girl" => :heroine
@@ -211,7 +215,7 @@ pub fn Question.answer(self, beliefs: [Belief], wants_reasons: Bool) -> Answer {
     }
   }
 
-  if @plain is some(asked) and not wants_reasons { return straight.answer(asked, beliefs) }
+  if @plain is some(asked) { return straight.answer(asked, beliefs, wants_reasons) }
 
   exact = @find_answers(beliefs)
   if @topic == :props

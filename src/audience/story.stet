@@ -11,7 +11,7 @@ pub type Relation = loves | engaged_to | refused | intruded_on | jealous_of | ro
 pub data Verdict { who: Thing, relation: Relation, whom: Thing }
 pub data Conclusion { verdict: Verdict, grounds: List<Impression> }
 
-const warmth_of_love = 3
+pub const warmth_of_love = 3
 
 table warmth_of_feeling(feeling: Feeling) -> Int {
   :longing           => 3

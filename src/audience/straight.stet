@@ -1,24 +1,25 @@
 // Her straight answers to plain questions.
 import ./film { Prop, Thing }
 import ./plain { Guess, Plain }
-import ./question { Answer }
+import ./question { Answer, Closing }
 import ./story { Relation, Verdict }
 import ./viewer { Belief, positions_where }
 
-pub fn answer(asked: Plain, beliefs: [Belief]) -> Answer {
+pub fn answer(asked: Plain, beliefs: [Belief], wants_reasons: Bool) -> Answer {
   match asked {
-    :whether(guess) => yes_or_no(guess, beliefs)
+    :whether(guess) => yes_or_no(guess, beliefs, wants_reasons)
     :who(guesses) => list_or_deny(guesses, "Nobody, dear.", beliefs)
     :what(guesses) => list_or_deny(guesses, "Nothing, dear.", beliefs)
   }
 }
 
-fn yes_or_no(guess: Guess, beliefs: [Belief]) -> Answer {
+fn yes_or_no(guess: Guess, beliefs: [Belief], wants_reasons: Bool) -> Answer {
   support = positions_where(beliefs, belief => says_so(belief, guess, beliefs))
-  if support.is_empty() {
-    Answer { remark: "No, dear.", beliefs: instead_of(guess, beliefs) }
-  } else {
-    Answer { remark: "Yes, dear.", beliefs: support }
+  match (support.is_empty(), wants_reasons) {
+    (false, false) => Answer { remark: "Yes, dear.", beliefs: support }
+    (false, true) => Answer { remark: none, beliefs: support }
+    (true, false) => Answer { remark: "No, dear.", beliefs: instead_of(guess, beliefs) }
+    (true, true) => why_not(guess, beliefs)
   }
 }
 
@@ -49,6 +50,45 @@ fn instead_of(guess: Guess, beliefs: [Belief]) -> List<Size> {
     :has(_, prop) => is_last_word_on(belief, prop, beliefs)
     :jealous_of(_, _) | :engaged(_, _) | :stole_ring(_) | :feels(_, _, _) => false
   })
+}
+
+fn why_not(guess: Guess, beliefs: [Belief]) -> Answer {
+  listed = positions_where(beliefs, belief => bears_on(belief, guess, beliefs))
+  closing: Closing = match guess {
+    :loves(_, _) => :sum(listed.sum(index => beliefs[index].warmth()))
+    :jealous_of(_, _) => :words("It takes a glare at a rival.")
+    :engaged(_, _) => :words("It takes a proposal and a yes, or a ring between two people in love.")
+    :stole_ring(_) => :words("It takes a change of hands, and then a guilty face.")
+    :feels(_, _, _) => :words("That's all I saw in that face.")
+    :has(_, _) => :words("I go by where I saw it last.")
+  }
+
+  Answer { remark: none, beliefs: listed, closing }
+}
+
+// Whether the belief is among her reasons for a no.
+fn bears_on(belief: Belief, guess: Guess, beliefs: [Belief]) -> Bool {
+  idea = belief.idea()
+  match guess {
+    :loves(who, whom) => idea?.parties() == (who, some(whom)) and belief.warmth() != 0
+    :jealous_of(who, whom) =>
+      idea == :feels(who, :anger, whom) or is_verdict_on(belief, who, :loves)
+    :engaged(one, other) => bears_on_engagement(belief, one, other, beliefs)
+    :stole_ring(who) =>
+      idea is some(:passes(_, :ring, subject) | :feels(subject, :guilt, _)) and subject == who
+    :feels(who, _, _) => idea is some(:feels(subject, _, _)) and subject == who
+    :has(_, prop) => holder_in(belief, prop) is not none
+  }
+}
+
+fn bears_on_engagement(belief: Belief, one: Thing, other: Thing, beliefs: [Belief]) -> Bool {
+  :event(seen) = belief else return joins(belief, one, other)
+  match seen.idea {
+    :says(suitor, :marry_me, _) => suitor == one or suitor == other
+    :answers(_, _, some(asked)) => asked.line == :marry_me and joins(belief, one, other)
+    :passes(_, :ring, _) => is_last_word_on(belief, :ring, beliefs) and joins(belief, one, other)
+    else => false
+  }
 }
 
 fn is_verdict_on(belief: Belief, who: Thing, relation: Relation) -> Bool {

@@ -90,6 +90,11 @@ pub fn Belief.verdict(self) -> Verdict? {
   if self is :conclusion(found) { found.verdict } else { none }
 }
 
+// What the belief counts for, as a sign that its first party loves its second.
+pub fn Belief.warmth(self) -> Int {
+  if self is :event(seen) { story.warmth(seen.idea) } else { 0 }
+}
+
 pub fn positions_where(beliefs: [Belief], is_wanted: fn(Belief) -> Bool) -> List<Size> {
   var found = List<Size>()
   for index, belief in beliefs {

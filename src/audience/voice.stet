@@ -3,6 +3,7 @@
 pub module
 
 import ./film { Feeling, Line, Prop, Reply, Thing }
+import ./question { Closing }
 import ./story { Relation, Verdict }
 import ./viewer { Belief }
 import ./watching { Asked, Idea }
@@ -136,4 +137,11 @@ pub table reason_for_relation(relation: Relation) -> Str {
   :intruded_on => "The question went one way, and the answer came from another."
   :jealous_of  => "Nobody glares at a rival like that for nothing."
   :robbed      => "First it changes hands, and then there's that guilty face."
+}
+
+pub fn close(closing: Closing) -> Text {
+  match closing {
+    :sum(total) => "That makes {total}, and love takes {story.warmth_of_love}."
+    :words(words) => words
+  }
 }
