@@ -1,6 +1,7 @@
 // Understands a question by its key words, and picks out the beliefs that answer it.
 pub module
 
+import ./bearing_out { is_straight }
 import ./film { Prop, Thing }
 import ./plain { Plain }
 import ./story { Verdict }
@@ -206,6 +207,13 @@ pub fn Question.answer(self, beliefs: [Belief], wants_reasons: Bool) -> Answer {
   // comes from the word for the first such thing, whether or not that was ever filmed.
   claim if @named.first_where(name => is_unseen(name, beliefs)) is some(first) {
     result.beliefs.is_empty() and (@flaw is not none or result.remark == never_saw(first.word))
+  }
+
+  // Any other plain question gets the answer that her retelling bears out.
+  claim if @plain is some(asked)
+      and @flaw is none
+      and not @named.any(name => is_unseen(name, beliefs)) {
+    is_straight(result, asked, beliefs, wants_reasons)
   }
 
   if @flaw is some(flaw) { return Answer { remark: flaw.retort, beliefs: [] } }

@@ -1,4 +1,5 @@
 // Her straight answers to plain questions.
+import ./bearing_out { bears_out, is_straight }
 import ./film { Prop, Thing }
 import ./plain { Guess, Plain }
 import ./question { Answer, Closing }
@@ -6,6 +7,9 @@ import ./story { Relation, Verdict }
 import ./viewer { Belief, positions_where }
 
 pub fn answer(asked: Plain, beliefs: [Belief], wants_reasons: Bool) -> Answer {
+  claim every index in result.beliefs { index < beliefs.size }
+  claim is_straight(result, asked, beliefs, wants_reasons)
+
   match asked {
     :whether(guess) => yes_or_no(guess, beliefs, wants_reasons)
     :who(guesses) => list_or_deny(guesses, "Nobody, dear.", beliefs)
@@ -30,6 +34,8 @@ fn list_or_deny(guesses: [Guess], denial: Str, beliefs: [Belief]) -> Answer {
 }
 
 fn says_so(belief: Belief, guess: Guess, beliefs: [Belief]) -> Bool {
+  claim result == bears_out(belief, guess, beliefs)
+
   match guess {
     :loves(who, whom) => belief.verdict() == Verdict { who, relation: :loves, whom }
     :jealous_of(who, whom) => belief.verdict() == Verdict { who, relation: :jealous_of, whom }

@@ -96,6 +96,8 @@ pub fn Belief.warmth(self) -> Int {
 }
 
 pub fn positions_where(beliefs: [Belief], is_wanted: fn(Belief) -> Bool) -> List<Size> {
+  claim result == range_list(0, beliefs.size).filter(index => is_wanted(beliefs[index]))
+
   var found = List<Size>()
   for index, belief in beliefs {
     if is_wanted(belief) { found.push(index) }

@@ -1,0 +1,83 @@
+// What it takes for her retelling to bear out a guess. Only claims use this, and it calls none of
+// the code that they judge.
+import ./film { Prop, Thing }
+import ./plain { Guess, Plain }
+import ./question { Answer }
+import ./reasons
+import ./story { Relation, Verdict }
+import ./viewer { Belief }
+
+pub spec fn is_straight(
+  given: Answer,
+  asked: Plain,
+  beliefs: [Belief],
+  wants_reasons: Bool,
+) -> Bool {
+  match asked {
+    :whether(guess) => if is_borne_out(guess, beliefs) {
+      (if wants_reasons { given.remark is none } else { given.remark == "Yes, dear." })
+        and gives_support(given, [guess], beliefs)
+    } else if wants_reasons {
+      given.remark is none and given.closing is not none
+    } else {
+      given.remark == "No, dear." and given.closing is none
+    }
+    :who(guesses) => gives_support(given, guesses, beliefs)
+      and if given.beliefs.is_empty() {
+        given.remark == "Nobody, dear."
+      } else {
+        given.remark is none
+      }
+    :what(guesses) => gives_support(given, guesses, beliefs)
+      and if given.beliefs.is_empty() {
+        given.remark == "Nothing, dear."
+      } else {
+        given.remark is none
+      }
+  }
+}
+
+// Whether she gives just the beliefs that bear out one of the guesses.
+spec fn gives_support(given: Answer, guesses: [Guess], beliefs: [Belief]) -> Bool {
+  given.closing is none and every index, belief in beliefs {
+    given.beliefs.has(index) == guesses.any(guess => bears_out(belief, guess, beliefs))
+  }
+}
+
+pub spec fn is_borne_out(guess: Guess, beliefs: [Belief]) -> Bool {
+  beliefs.any(belief => bears_out(belief, guess, beliefs))
+}
+
+// Whether this one of her beliefs says so.
+pub spec fn bears_out(belief: Belief, guess: Guess, beliefs: [Belief]) -> Bool {
+  match guess {
+    :loves(who, whom) => concludes(belief, who, :loves, whom)
+    :jealous_of(who, whom) => concludes(belief, who, :jealous_of, whom)
+    :engaged(one, other) =>
+      concludes(belief, one, :engaged_to, other) or concludes(belief, other, :engaged_to, one)
+    :stole_ring(who) =>
+      belief is :conclusion(found) and concludes(belief, who, :robbed, found.verdict.whom)
+    :feels(who, feeling, none) =>
+      belief is :event(seen) and seen.idea == :feels(who, feeling, seen.idea.parties().1)
+    :feels(who, feeling, some(cause)) =>
+      belief is :event(seen) and seen.idea == :feels(who, feeling, cause)
+    :has(who, prop) => beliefs.last_where(other => places(other, prop)) == belief
+      and belief is :event(seen)
+      and seen.idea is :holds(holder, _) | :passes(_, _, holder)
+      and holder == who
+  }
+}
+
+spec fn concludes(belief: Belief, who: Thing, relation: Relation, whom: Thing) -> Bool {
+  belief is :conclusion(found) and found.verdict == Verdict { who, relation, whom }
+}
+
+// Whether the belief says who has the prop.
+pub spec fn places(belief: Belief, prop: Prop) -> Bool {
+  belief is :event(seen) and seen.idea is :holds(_, held) | :passes(_, held, _) and held == prop
+}
+
+// What the belief counts for or against this love, by the weights in NOTES.md.
+pub spec fn count(belief: Belief, lover: Thing, beloved: Thing) -> Int {
+  if belief is :event(seen) { reasons.weight(seen.idea, lover, beloved) } else { 0 }
+}
