@@ -18,7 +18,9 @@ pub spec fn is_straight(
       (if wants_reasons { given.remark is none } else { given.remark == "Yes, dear." })
         and gives_support(given, [guess], beliefs)
     } else if wants_reasons {
-      given.remark is none and given.closing is not none
+      given.remark is none
+        and given.closing is not none
+        and if guess is :loves(lover, beloved) { counts_up(given, beliefs, lover, beloved) }
     } else {
       given.remark == "No, dear." and given.closing is none
     }
@@ -42,6 +44,16 @@ spec fn gives_support(given: Answer, guesses: [Guess], beliefs: [Belief]) -> Boo
   given.closing is none and every index, belief in beliefs {
     given.beliefs.has(index) == guesses.any(guess => bears_out(belief, guess, beliefs))
   }
+}
+
+// Whether she lists just the signs for or against a love, each with its due count, and their sum.
+pub spec fn counts_up(given: Answer, beliefs: [Belief], lover: Thing, beloved: Thing) -> Bool {
+  given.beliefs
+      == range_list(0, beliefs.size).filter(index => count(beliefs[index], lover, beloved) != 0)
+    and given.beliefs.all(index => beliefs[index].warmth() == count(beliefs[index], lover, beloved))
+    and given.closing is some(:sum(total))
+    and total == given.beliefs.sum(index => count(beliefs[index], lover, beloved))
+    and total == beliefs.sum(belief => count(belief, lover, beloved))
 }
 
 pub spec fn is_borne_out(guess: Guess, beliefs: [Belief]) -> Bool {

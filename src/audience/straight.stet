@@ -1,10 +1,12 @@
 // Her straight answers to plain questions.
-import ./bearing_out { bears_out, is_straight }
-import ./film { Prop, Thing }
+import ./bearing_out { bears_out, count, counts_up, is_borne_out, is_straight }
+import ./film { Beat, Prop, Thing }
 import ./plain { Guess, Plain }
 import ./question { Answer, Closing }
+import ./reasons
 import ./story { Relation, Verdict }
-import ./viewer { Belief, positions_where }
+import ./viewer { Belief, beliefs_from, positions_where }
+import ./watching
 
 pub fn answer(asked: Plain, beliefs: [Belief], wants_reasons: Bool) -> Answer {
   claim every index in result.beliefs { index < beliefs.size }
@@ -59,7 +61,23 @@ fn instead_of(guess: Guess, beliefs: [Belief]) -> List<Size> {
 }
 
 fn why_not(guess: Guess, beliefs: [Belief]) -> Answer {
+  claim every index in result.beliefs { index < beliefs.size }
+  claim result.remark is none and result.closing is not none
+  claim if guess is :loves(lover, beloved) { counts_up(result, beliefs, lover, beloved) }
+
   listed = positions_where(beliefs, belief => bears_on(belief, guess, beliefs))
+  prove if guess is :loves(lover, beloved) {
+    listed
+      == range_list(0, beliefs.size).filter(index => count(beliefs[index], lover, beloved) != 0)
+  }
+
+  prove if guess is :loves(lover, beloved) {
+    listed.sum(index => count(beliefs[index], lover, beloved))
+      == beliefs.sum(belief => count(belief, lover, beloved))
+  } by {
+    if guess is :loves(lover, beloved) { sum_of_signs(beliefs, beliefs.size, lover, beloved) }
+  }
+
   closing: Closing = match guess {
     :loves(_, _) => :sum(listed.sum(index => beliefs[index].warmth()))
     :jealous_of(_, _) => :words("It takes a glare at a rival.")
@@ -74,6 +92,11 @@ fn why_not(guess: Guess, beliefs: [Belief]) -> Answer {
 
 // Whether the belief is among her reasons for a no.
 fn bears_on(belief: Belief, guess: Guess, beliefs: [Belief]) -> Bool {
+  claim if guess is :loves(lover, beloved) {
+    result == (count(belief, lover, beloved) != 0)
+      and if result { belief.warmth() == count(belief, lover, beloved) }
+  }
+
   idea = belief.idea()
   match guess {
     :loves(who, whom) => idea?.parties() == (who, some(whom)) and belief.warmth() != 0
@@ -120,4 +143,35 @@ fn holder_in(belief: Belief, prop: Prop) -> Thing? {
 
 fn is_last_word_on(belief: Belief, prop: Prop, beliefs: [Belief]) -> Bool {
   beliefs.last_where(other => holder_in(other, prop) is not none) == belief
+}
+
+// In any film, the sum that she gives against a love is under 3. Nor does she say Yes to one that
+// is.
+pub proof fn sum_falls_short(screen: [Beat], lover: Thing, beloved: Thing) {
+  require watching.watch(screen) returns _
+
+  spec beliefs = beliefs_from(screen)
+  claim if answer(:whether(:loves(lover, beloved)), beliefs, true).closing is some(closing) {
+    closing is :sum(total) and total < 3
+  }
+
+  claim is_borne_out(:loves(lover, beloved), beliefs)
+    == (beliefs.sum(belief => count(belief, lover, beloved)) >= 3)
+
+  spec noticed = watching.watch(screen)
+  prove reasons.is_in_love(noticed, lover, beloved)
+    == (noticed.sum(seen => reasons.weight(seen.idea, lover, beloved)) >= 3)
+  prove reasons.is_warranted(Verdict { who: lover, relation: :loves, whom: beloved }, noticed)
+    == is_borne_out(:loves(lover, beloved), beliefs)
+}
+
+// Leaving out the beliefs that count for nothing makes no difference to the sum.
+proof fn sum_of_signs(beliefs: [Belief], size: Int, lover: Thing, beloved: Thing) {
+  require 0 <= size <= beliefs.size
+  claim range_list(0, size)
+      .filter(index => count(beliefs[index], lover, beloved) != 0)
+      .sum(index => count(beliefs[index], lover, beloved))
+    == beliefs[..size].sum(belief => count(belief, lover, beloved))
+
+  if size > 0 { sum_of_signs(beliefs, size - 1, lover, beloved) }
 }
