@@ -6,6 +6,7 @@ import ./question { Answer }
 import ./reasons
 import ./story { Relation, Verdict }
 import ./viewer { Belief }
+import ./watching { Impression }
 
 pub spec fn is_straight(
   given: Answer,
@@ -92,4 +93,14 @@ pub spec fn places(belief: Belief, prop: Prop) -> Bool {
 // What the belief counts for or against this love, by the weights in NOTES.md.
 pub spec fn count(belief: Belief, lover: Thing, beloved: Thing) -> Int {
   if belief is :event(seen) { reasons.weight(seen.idea, lover, beloved) } else { 0 }
+}
+
+// Whether the beliefs count as much toward each love as the impressions do.
+pub spec fn keeps_every_sign(beliefs: [Belief], noticed: [Impression]) -> Bool {
+  opaque  // The other proofs about her beliefs get lost in these sums.
+
+  every lover: Thing, beloved: Thing {
+    beliefs.sum(belief => count(belief, lover, beloved))
+      == noticed.sum(seen => reasons.weight(seen.idea, lover, beloved))
+  }
 }

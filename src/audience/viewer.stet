@@ -1,7 +1,7 @@
 // All that the viewer believes after a screening, in the order that she tells it.
 pub module
 
-import ./bearing_out { count }
+import ./bearing_out { keeps_every_sign }
 import ./evidence {
   does, enters, is_of_action, is_of_prop, is_visible, justifies, shows_handover, takes_in,
 }
@@ -62,33 +62,20 @@ pub fn beliefs_from(screen: [Beat]) -> List<Belief> {
     }
   }
 
-  // Every sign for or against a love is in her retelling, once.
-  claim every lover: Thing, beloved: Thing {
-    result.sum(belief => count(belief, lover, beloved))
-      == noticed.sum(seen => reasons.weight(seen.idea, lover, beloved))
-  }
+  // The signs for and against any love add up to the same in her retelling.
+  claim keeps_every_sign(result, noticed)
 
   impressions = watching.watch(screen)
   var beliefs = List<Belief>()
   entrances = impressions.filter(seen => seen.idea is :appears(_))
   if not entrances.is_empty() { beliefs.push(:cast(entrances)) }
   for at, seen in impressions {
-    invariant every lover: Thing, beloved: Thing {
-      beliefs.sum(belief => count(belief, lover, beloved))
-        == impressions[..at].sum(sign => reasons.weight(sign.idea, lover, beloved))
-    }
+    invariant keeps_every_sign(beliefs, impressions[..at])
 
     if is_event(seen, impressions[..at]) { beliefs.push(:event(seen)) }
   }
 
-  for conclusion in story.conclude(impressions) {
-    invariant every lover: Thing, beloved: Thing {
-      beliefs.sum(belief => count(belief, lover, beloved))
-        == impressions.sum(sign => reasons.weight(sign.idea, lover, beloved))
-    }
-
-    beliefs.push(:conclusion(conclusion))
-  }
+  for conclusion in story.conclude(impressions) { beliefs.push(:conclusion(conclusion)) }
 
   beliefs
 }
