@@ -1,5 +1,7 @@
+import ./audience/film { Prop, Thing }
 import ./command
-import ./helpers { named }
+import ./footage { BeatId }
+import ./helpers { named, strip_of }
 import ./screening { Screening }
 
 const rough_cut = "1a 3a-b 1b 3c 4a-b 9b 6a"
@@ -9,10 +11,12 @@ const heist = "1a 10a 4a 6a 9b-c"
 const yes = `"Yes, dear."`
 const no = `"No, dear."`
 
-fn reply(line: Str, cut: Str = rough_cut) -> List<Text> {
+fn reply(line: Str, cut: Str = rough_cut) -> List<Text> { reply_after(Screening(named(cut)), line) }
+
+fn reply_after(screened: Screening, line: Str) -> List<Text> {
   meant = command.parse(line) catch _ { panic("not a question") }
   :ask(asked, wants_reasons) = meant else panic("not a question")
-  Screening(named(cut)).reply(asked, wants_reasons)
+  screened.reply(asked, wants_reasons)
 }
 
 test "a yes to love gives that love, and a no gives the ones that there are" {
@@ -77,6 +81,15 @@ test "a prop is with whoever she last saw holding it" {
   expect reply("does he have the {each("rose", "flower")}?", "3a 11b 13a 14a")
     == [yes, "  5. The captain has the rose. [13a]"]
   expect reply("does she have the ring?", "1a 14a") == [no]
+}
+
+test "a prop is with whoever holds it last in the film itself" (ids: List<BeatId>, prop: Prop) {
+  screened = Screening(strip_of(ids))
+  holder = screened.cut.project().last_where(beat => beat.prop == prop)?.subject
+  for who in Thing.all {
+    given = reply_after(screened, "does the {who.name} have the {prop.name}?")
+    expect (given[0] == yes) == (holder == who)
+  }
 }
 
 test "who and what get the beliefs that a yes would give" {
@@ -190,6 +203,27 @@ test "her reasons against a holder are everywhere that the prop has been" {
     `"I go by where I saw it last."`,
   ]
   expect reply("why doesn't she have the ring?", "1a 14a") == [`"I go by where I saw it last."`]
+}
+
+test "her reasons name and cite nothing that was cut" (ids: List<BeatId>, a: Thing, b: Thing) {
+  screened = Screening(strip_of(ids.first_items(10)))
+  screen = screened.cut.project()
+  for form in "does 1 love 2,is 1 jealous of 2,will 1 marry 2,did 1 steal the ring,is 1 sad".split(
+    ','
+  ) {
+    line = "why {form.replace("1", a.name).replace("2", b.name)}"
+
+    // The rule on engagements speaks of a ring, whatever is in the cut.
+    given = reply_after(screened, line).filter(row => row != it_takes_a_proposal).join(" ")
+    for word in command.words_of(given) {
+      thing = Thing.from_name(word) else continue
+      expect line.contains(word) or screen.any(beat => beat.shows(thing))
+    }
+
+    for cited in given.split('[').list()[1..] {
+      expect named(cited.cut(']').0).ids.all(id => screened.cut.ids.has(id))
+    }
+  }
 }
 
 test "what she never saw comes before a yes or a no" {

@@ -25,6 +25,18 @@ expect_text 'PRINT IT! The director weeps'
 expect_text 'Your cut (39 beats)'
 expect_text '"Why what, dear?"'
 
+# Plain questions about the longest cut, and why or why not.
+{
+  echo order $(seq 14)
+  for who in heroine captain butler spaniel soup; do
+    printf '%s\nwhy not\n' "does $who love him?" "is $who jealous of him?" "will $who marry him?" \
+      "did $who steal the ring?" "is $who sad?" "does $who have the rose?" "what is $who holding?"
+  done
+} | "$PROGRAM" > out
+expect_text '"Yes, dear."'
+expect_text '"No, dear."'
+expect_text ', and love takes 3."'
+
 # A question of a megabyte.
 { yes 'well well' | head -n 100000 | tr '\n' ' '; echo 'who has the ring'; } | "$PROGRAM" > out
 expect_text 'The ring passes from the captain to the butler. [3a 9b]'
@@ -35,9 +47,11 @@ many() { yes "$1" | head -n "$2" | tr -d '\n'; }
   many 'who loves? ' 100000; echo
   many "isn't it " 100000; echo 'who never loved'
   many 'the end ' 100000; echo 'who loves the vicar'
+  printf 'is she'; many ' ' 1000000; echo 'angry? why not?'
   printf 'drop 3a'; many . 1000000; echo 3c
 } | "$PROGRAM" > out
 expect_text 'One question at a time, dear.'
 expect_text 'Ask me what I saw, dear'
 expect_text 'What vicar? I saw no vicar.'
+expect_text 'all I saw in that face.'
 expect_text 'Your cut (6 beats): 1a-b 4a-b 9b 6a'
