@@ -28,7 +28,7 @@ None.
   mean with each other.
 - She takes one question to a line, and turns the line away if any word but a lone "why" or "why
   not" follows its first "?". No other mark ends a question, not even a full-width one.
-- Alone or after a question mark, `why not` means `why`, and draws no retort.
+- After any question, `why not` means `why` and draws no retort, alone or after the question mark.
 - She turns a question away if "who", "whom", "what" or "which" comes anywhere before "not", "never"
   or a word that ends in "n't". She skips any other denial, as in "doesn't she love him?"
 - A second question is what she objects to first, then a "not", then something that she never saw. Those

@@ -27,6 +27,41 @@ A run of beats is `3a-c`, where two or more dots, an ellipsis or an en dash will
     > who has the ring?
     "What ring? I saw no ring."
 
+## Plain questions
+These get a straight answer. A and B are single names, with or without "the".
+
+| About | Forms |
+|-|-|
+| love | does A love B; is A in love with B |
+| jealousy | is A jealous of B |
+| an engagement | is A engaged to B; are A and B engaged; will A marry B; is A going to marry B |
+| a theft | did A steal the ring |
+| a feeling | is A happy, sad, angry, bored, disgusted or guilty; who is sad (or any of those). "With", "at", "about" or "by" B may follow |
+| a prop | does A have the ring, or the rose; who has the ring, or the rose; what is A holding |
+
+Except for a prop, "was" and "did" will do for "is" and "does". Opening with "isn't", "doesn't",
+"won't" or the like changes nothing. Any other question gets the beliefs on its topic, with no yes
+or no.
+
+For her reasons, put "why" before the question, or `why` or `why not` after its question mark or on
+the next line.
+
+    > order 3a-b 4a 6a 3c 11a 5a
+    Your cut (7 beats): 3a-b 4a 6a 3c 11a 5a
+
+    > who has the ring?
+      6. The ring passes from the captain to the heroine. [3a 6a]
+
+    > does she love him?
+    "No, dear."
+
+    > why not
+      5. The heroine longs for the captain. [3b 4a]
+         Counts 3.
+      8. The heroine says no to the captain. [3c 5a]
+         Counts -3.
+    "That makes 0, and love takes 3."
+
 ## Words that she doesn't know
 She knows the heroine, captain, butler, spaniel, soup, ring, rose, microphone and clapperboard, by
 those names and a few more, such as "dog" and "she". Any other word after "a", "an" or "the" gets
@@ -80,6 +115,14 @@ These hold for every cut. The numbers are those of the rules in NOTES.md.
   with the microphone in it, that thing is the microphone.
 - She misses no look, line, feeling or answer, and counts none twice.
 
+**A plain question gets a straight answer (9, 10, 11).** These are about a line that she takes for
+one, and that names nothing she hasn't seen.
+- Without "why", she says Yes just when one of her beliefs bears it out, and No just when none does.
+  With a yes, she gives just the beliefs that say so.
+- Her reasons against a love are just its signs, each counted at its weight in NOTES.md. Her sum is
+  the sum of those counts, and it's under 3. Printing the numbers is only tested.
+- Her reasons for any no are among her beliefs about the cut as it stands.
+
 **An edit changes only what it names (5).**
 - No beat is in the cut twice. A splice, a drop or a trim leaves the other footage in its order, and
   one that's refused changes nothing. A splice lands at the spot that it's given.
@@ -95,9 +138,15 @@ the compiler doesn't prove safe are checked at run time.
   words name things (7), and whether she turns it away. Also that an edit which can be made is
   handed on as you typed it.
 - That each beat shows what its description says.
-- Which of her beliefs answer a question, and other remarks, such as "I never saw it change hands."
-- That her words name nothing but what she has seen and what you've just asked about (1).
-- That she says who has a prop when she first sees it.
+- Which of her beliefs answer a question by its topic, and other remarks, such as "I never saw it
+  change hands."
+- Which beliefs follow a No, which are her reasons for a no about anything but love, and that "who"
+  and "what" cover everyone and both props. Every plain question is tried against a slow model that
+  reads only her printed retelling.
+- That her words name nothing but what she has seen and what you've just asked about (1). Her rule
+  on engagements is the exception, as it speaks of "a ring" whatever is in the cut.
+- That she says who has a prop when she first sees it, and that her last word on a prop leaves it
+  with its last holder in the cut.
 - Her wording, the spelling of shot names and the wrapping of lines, and that every belief in a
   retelling or an answer gets printed.
 - That each job can be done (6), how jobs are marked, and that the game can be played to its end.
@@ -106,5 +155,5 @@ the compiler doesn't prove safe are checked at run time.
 `footage`, `strip` and `notation` are the editor's side. `audience/` is the viewer's. It's given
 only the beats on the screen, and the compiler refuses it any import from the editor's side, so the
 tests that run real footage for her are outside it. There, `evidence` and `reasons` state what her
-beliefs are proved against. `screening` joins the two sides, and `session` turns each line into a
-reply.
+beliefs are proved against, and `bearing_out` does so for her straight answers. `screening` joins
+the two sides, and `session` turns each line into a reply.

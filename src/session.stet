@@ -33,7 +33,21 @@ const help = """
 
     who loves whom?                  how does the heroine feel about the soup?
     are they engaged?                what is the captain looking at?
-    who has the ring?                did you see a microphone?
+    where is the ring?               did you see a microphone?
+
+  These plain questions get a straight answer. A and B are single names. Put
+  why in front, or follow up with why or why not, to hear her reasons.
+
+    does A love B?                   is A in love with B?
+    is A jealous of B?               did A steal the ring?
+    is A engaged to B?               are A and B engaged?
+    will A marry B?                  is A going to marry B?
+    is A sad? is A sad about B?      who is sad? who is sad about B?
+    does A have the ring?            who has the ring?
+    what is A holding?
+
+  For sad, you may say happy, angry, bored, disgusted or guilty, and for about,
+  with, at or by. She'll say who has the rose, too.
   """
 
 pub type Session {

@@ -91,6 +91,18 @@ test "a command's other names do the same" {
   expect not reply([usual]).contains("I don't follow")
 }
 
+test "the plain questions in the help really are plain" {
+  rows = help.lines().filter(line => line.starts_with("  ") and line.contains(" A "))
+  forms = rows.join("").trim_suffix("?").split('?').list()
+  expect forms.size == 15
+  for form in forms {
+    meant = command.parse(form.replace("A", "the butler").replace("B", "her"))
+    expect meant is :ask(asked, _) and asked.plain is not none
+  }
+
+  expect help.lines().all(line => line.size < 80)
+}
+
 test "undo skips the edits that did nothing" {
   expect reply(["order 1", "drop 1a", "drop 1a", "add 1c", "undo"]) == "Your cut (3 beats): 1a-c"
   expect reply(["clear", "undo", "undo"]) == "There's nothing to undo."
