@@ -31,8 +31,8 @@ None.
 - After any question, `why not` means `why` and draws no retort, alone or after the question mark.
 - She turns a question away if "who", "whom", "what" or "which" comes anywhere before "not", "never"
   or a word that ends in "n't". She skips any other denial, as in "doesn't she love him?"
-- A second question is what she objects to first, then a "not", then something that she never saw. Those
-  come before any Yes or No, and a bare `why` repeats them.
+- A second question is what she objects to first, then a "not", then something that she never saw.
+  Those come before any Yes or No, and a bare `why` repeats them.
 - Her two retorts come even where the line has no name or key word, as in "who didn't come?" or
   "hello? anyone?"
 - She sees love where the signs from one party to another add up to 3, so one may love several.
