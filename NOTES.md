@@ -1,7 +1,10 @@
 # Notes
 
 ## Open questions
-None.
+- What should she say about footage that isn't in my cut? The ticket has her recall "each beat", but
+  rule 1 comes first, so she recalls only those in the cut. With none, she says just "I made nothing
+  of it, dear." By rule 7 she says the same of footage that was never filmed, such as 15 or 3e, so a
+  mistyped name isn't pointed out as it is by a command.
 
 ## Rules that must always hold
 1. The viewer knows nothing from footage that I cut.
@@ -17,6 +20,8 @@ None.
    just when it doesn't.
 10. The counts that she lists against a love add up to her sum, and it's under 3.
 11. Her reasons for a no come only from my cut.
+12. Asked about footage, she gives a belief just when its brackets cite that footage.
+13. Asking changes neither my cut nor the numbers of her beliefs.
 
 ## Other rules
 - A microphone in the picture is what people look at, speak to and react to, whoever else is in it.
@@ -85,3 +90,15 @@ yes or no, and that includes "who's sad?", "were A and B engaged?", "does she no
      then a guilty face."
   5. A feeling: all of A's feelings, without love or jealousy. "That's all I saw in that face."
   6. A prop: her first sight of it being held, and every handover. "I go by where I saw it last."
+
+## Questions about footage
+A line has to be exactly one of the forms in README.md. Any other gets the reply that it would if
+there were no such forms, and that includes "what about 3c and 4a?", "what about 3c-a?", "what about
+3c why", "why what about 3c?" and "why shot 3".
+
+- A name counts if it's spelled like footage: a number, alone or with a letter or a forward run of
+  letters. It stands for whichever of those beats are in the cut, so `3a-z` is all she saw of shot 3.
+- She recalls those beats in the order of the cut. Then she gives each belief that cites any of
+  them, once and in the retelling's order, or else says "I made nothing of it, dear."
+- With `why` or `why not`, she recalls nothing, and explains those beliefs or repeats the remark.
+- `why 3c` counts as a question, so a bare `why` repeats it, and `why? 3c` is two questions.
