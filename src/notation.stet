@@ -2,6 +2,16 @@
 import ./footage { BeatId }
 import ./strip { Strip }
 
+// One name of footage, which needn't have been filmed. `letters` has the first and the last of a
+// run, and is none for a whole shot.
+pub data Name { shot: Int, letters: (Char, Char)? }
+
+pub fn Name.covers(self, id: BeatId) -> Bool {
+  entry = footage.entries[id]
+  some((first, last)) = @letters else return entry.shot == @shot
+  entry.shot == @shot and first <= entry.letter <= last
+}
+
 pub type Mistake = nothing_named | unknown(Text) | repeated(BeatId)
 
 pub fn Mistake.message(self) -> Text {
@@ -55,22 +65,29 @@ fn is_part_of_name(piece: [Char]) -> Bool { piece is ['0'..='9', ..] | ['a'..='z
 
 const digits = ascii_set("0123456789")
 
-fn parse_run(word: [u8]) -> List<BeatId>? {
+// Goes by the spelling alone, so it never shows what's in the bin.
+pub fn parse_name(word: [u8]) -> Name? {
   number = word[..word.skip(0, digits)]
-  shot = footage.beats_of(try number.to_int())
-  if shot.is_empty() { return none }
-  if number.size == word.size { return shot }
+  shot = try number.to_int()
+  if number.size == word.size { return Name { shot, letters: none } }
 
-  (first_letter, last_letter) = word[number.size..].cut('-')
-  first = try find_letter(shot, first_letter)
-  some(ending) = last_letter else return [shot[first]]
-  last = try find_letter(shot, ending.strip_prefix(number) else ending)  // 3a-3c means 3a-c.
-  if first <= last { copy shot[first..last + 1] } else { none }
+  (start, ending) = word[number.size..].cut('-')
+  first = try parse_letter(start)
+  some(rest) = ending else return Name { shot, letters: (first, first) }
+  last = try parse_letter(rest.strip_prefix(number) else rest)  // 3a-3c means 3a-c.
+  if first <= last { Name { shot, letters: (first, last) } } else { none }
 }
 
-fn find_letter(shot: [BeatId], text: [u8]) -> Int? {
-  [letter] = text else return none
-  shot.find_where(id => footage.entries[id].letter == Char(letter))
+fn parse_letter(text: [u8]) -> Char? {
+  if text is ['a'..='z'] { Char(text[0]) } else { none }
+}
+
+// The beats that a word names, if all of them were filmed.
+fn parse_run(word: [u8]) -> List<BeatId>? {
+  name = try parse_name(word)
+  ids = footage.beats_of(name.shot).filter(id => name.covers(id))
+  last_filmed = footage.entries[try ids.last()].letter
+  if name.letters is some((_, last)) and last != last_filmed { none } else { ids }
 }
 
 // Whether `next` was filmed straight after `id`, so that there's no splice between them.

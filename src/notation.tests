@@ -11,6 +11,17 @@ test "what isn't footage is refused" {
   expect parse([word]) fails :unknown(_)
 }
 
+test "a name is read by its spelling, whether or not it was filmed" {
+  expect parse_name("15") == Name { shot: 15, letters: none }
+  expect parse_name("3e") == Name { shot: 3, letters: ('e', 'e') }
+  expect parse_name(each("3b-z", "3b-3z")) == Name { shot: 3, letters: ('b', 'z') }
+  expect parse_name(each("", "c", "3c-a", "3a-", "3-c", "3ab", "3a-4b", "-3", "3é", "3!")) is none
+}
+
+test "a command refuses a run that goes past the end of its shot" {
+  expect parse([each("3a-e", "3d-e", "3e-f", "15a-b")]) fails :unknown(_)
+}
+
 expect parse([]) fails :nothing_named
 expect parse(["1", "1a"]) fails :repeated(0)
 
