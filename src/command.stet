@@ -3,6 +3,7 @@ import unicode
 import ./audience/plain
 import ./audience/question { Flaw, Question }
 import ./notation
+import ./screening { Query }
 import ./strip { Spot, Strip }
 
 pub type Edit = splice(Strip, Spot) | remove(Strip) | trim(Strip) | replace(Strip)
@@ -12,7 +13,7 @@ pub type Command =
   | undo
   | screen
   | why(Int?)
-  | ask(Question, wants_reasons: Bool)
+  | ask(Query, wants_reasons: Bool)
   | job(Int?)
   | show_jobs
   | hint
@@ -82,14 +83,29 @@ fn parse_question(line: Str) -> Command {
   if is_negative(sentence) { return turned_away(:negative) }
 
   var words = question_words(sentence)
+  if words is ["what", ..] and parse_footage(sentence) is some(name) {
+    return :ask(:footage(name), not sequel.is_empty())
+  }
+
   form = plain.parse(words)
   if not sequel.is_empty() { words.push("why") }
   asked = question.parse(words) else return :unknown
-  :ask(Question { ..asked, plain: form }, words.has("why"))
+  :ask(:story(Question { ..asked, plain: form }), words.has("why"))
+}
+
+// The footage that a sentence asks about. Its last word is read as a command would read it.
+fn parse_footage(sentence: Str) -> notation.Name? {
+  var words = words_of(notation.with_hyphens(sentence))
+  name = try notation.parse_name(try words.pop())
+  opening = question_words(words.join(" ")).join(" ")
+  match opening.trim_suffix(" shot") {
+    "what about" | "what did you see in" | "what did you make of" => name
+    else => none
+  }
 }
 
 fn turned_away(flaw: Flaw) -> Command {
-  :ask(Question { topic: :anything, named: [], flaw }, false)
+  :ask(:story(Question { topic: :anything, named: [], flaw }), false)
 }
 
 // This takes the sentence and not its words, since the apostrophes matter.

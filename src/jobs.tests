@@ -56,7 +56,7 @@ test "a mark agrees with what she says when she's asked" (seed: u64) {
       for need in job.needs {
         (line, words) = cross_examination(need) else continue
         asked = question.parse(command.words_of(line)) else panic("not a question")
-        said = screened.reply(asked, false).join(" ").lower_ascii()
+        said = screened.reply(:story(asked), false).join(" ").lower_ascii()
         expect need.is_met_by(screened) == said.contains(words)
       }
     }

@@ -15,7 +15,7 @@ fn answer(text: Str, cut: Str = "3a-b 1b 3c 4a-b 9b-c 6a") -> List<Text> {
 
 fn answer_after(screened: Screening, text: Str) -> List<Text> {
   meant = command.parse(text) catch _ { panic("not a question") }
-  :ask(asked, wants_reasons) = meant else panic("not a question")
+  :ask(:story(asked), wants_reasons) = meant else panic("not a question")
   given = asked.answer(screened.beliefs, wants_reasons)
   var sentences = List<Text>()
   if given.remark is some(remark) { sentences.push(remark) }
@@ -202,7 +202,7 @@ test "she names only what she has seen, or what the editor has just said" (ids: 
     for opening in ["did you see the", "who loves the", "who has the", "who stole the"] {
       words = command.words_of("{opening} {noun}")
       asked = parse(words) else panic("not a question")
-      for word in command.words_of(screened.reply(asked, false).join(" ")) {
+      for word in command.words_of(screened.reply(:story(asked), false).join(" ")) {
         thing = Thing.from_name(word) else continue
         expect words.has(word) or screen.any(beat => beat.shows(thing))
       }

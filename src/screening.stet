@@ -6,13 +6,16 @@ import ./audience/voice
 import ./audience/watching { Idea, Impression }
 import ./footage { BeatId }
 import ./listing
-import ./notation
+import ./notation { Name }
 import ./page { paragraph }
 import ./strip { Strip }
 
 pub type Screening { pub readonly cut: Strip, pub readonly beliefs: List<Belief> }
   claim @beliefs == viewer.beliefs_from(@cut.project())
   claim every belief in @beliefs { viewer.is_founded(belief, @cut.project()) }
+
+// What the editor can ask her about. Footage is kept apart, since she doesn't know its names.
+pub type Query = story(Question) | footage(Name)
 
 // Whether this is one of the beats that gave her an impression on which the belief rests.
 spec fn is_cause(id: BeatId, belief: Belief, cut: Strip) -> Bool {
@@ -79,7 +82,14 @@ pub fn Screening.retell(self) -> List<Text> {
   lines + events + ["{upshot}"] + conclusions
 }
 
-pub fn Screening.reply(self, asked: Question, wants_reasons: Bool) -> List<Text> {
+pub fn Screening.reply(self, query: Query, wants_reasons: Bool) -> List<Text> {
+  match query {
+    :story(asked) => @reply_on_story(asked, wants_reasons)
+    :footage(name) => @reply_on_footage(name, wants_reasons)
+  }
+}
+
+fn Screening.reply_on_story(self, asked: Question, wants_reasons: Bool) -> List<Text> {
   answer = asked.answer(@beliefs, wants_reasons)
   var lines = List<Text>()
   if answer.remark is some(remark) { lines.push("\"{remark}\"") }
@@ -90,6 +100,20 @@ pub fn Screening.reply(self, asked: Question, wants_reasons: Bool) -> List<Text>
 
   if answer.closing is some(closing) { lines.push("\"{voice.close(closing)}\"") }
   lines
+}
+
+const made_nothing = "\"I made nothing of it, dear.\""
+
+// She looks for the name in the cut and never in the bin, so she can't recall what she didn't see.
+fn Screening.reply_on_footage(self, name: Name, wants_reasons: Bool) -> List<Text> {
+  citing = viewer.positions_where(@beliefs, belief => @sources(belief).any(id => name.covers(id)))
+  recalled = if wants_reasons { [] } else { @recall(name) }
+  if citing.is_empty() { return recalled + [made_nothing] }
+  recalled + citing.flat_map(index => if wants_reasons { @explain(index) } else { @report(index) })
+}
+
+fn Screening.recall(self, name: Name) -> List<Text> {
+  @cut.ids.filter(id => name.covers(id)).map(id => listing.beat_line(id))
 }
 
 // Explains the belief that the editor chose by its number, counting from 1.

@@ -131,5 +131,5 @@ test "the whole bin, in any order, is retold within the page and with sources" (
 
   // Apart from her remarks, a retelling and the widest question both give every belief in full.
   expect screening.retell().filter(line => not line.starts_with("\"")) == reports
-  expect screening.reply(Question { topic: :anything, named: [] }, false) == reports
+  expect screening.reply(:story(Question { topic: :anything, named: [] }), false) == reports
 }

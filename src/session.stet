@@ -1,11 +1,10 @@
 // One sitting at the editing bench: takes a line, and returns the lines to print.
-import ./audience/question { Question }
 import ./command { Command, Edit }
 import ./desk { Desk }
 import ./listing
 import ./notation
 import ./page { paragraph }
-import ./screening { Screening }
+import ./screening { Query, Screening }
 import ./strip { Strip }
 
 const rough_cut = "1a 3a-b 1b 3c 4a-b 9b 6a"
@@ -54,7 +53,7 @@ pub type Session {
   cut: Strip,
   earlier_cuts: List<Strip> = [],
   desk: Desk = Desk(),
-  last_question: Question? = none,  // What a bare "why" follows up.
+  last_question: Query? = none,  // What a bare "why" follows up.
   pub readonly is_over: Bool = false,
 }
 
@@ -156,7 +155,7 @@ fn Session.screen(edit self) -> List<Text> {
 }
 
 // No screening is kept from one line to the next, so she can't remember an earlier cut.
-fn Session.ask(edit self, asked: Question, wants_reasons: Bool) -> List<Text> {
+fn Session.ask(edit self, asked: Query, wants_reasons: Bool) -> List<Text> {
   @last_question = asked
   Screening(@cut).reply(asked, wants_reasons)
 }

@@ -283,5 +283,5 @@ test "a word more, a word less or a word out of place makes a question no longer
     "what is holding",
   )
   meant = command.parse(line)
-  expect not (meant is :ask(asked, _) and asked.plain is not none)
+  expect not (meant is :ask(:story(asked), _) and asked.plain is not none)
 }
