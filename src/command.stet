@@ -83,8 +83,8 @@ fn parse_question(line: Str) -> Command {
   if is_negative(sentence) { return turned_away(:negative) }
 
   var words = question_words(sentence)
-  if words is ["what", ..] and parse_footage(sentence) is some(name) {
-    return :ask(:footage(name), not sequel.is_empty())
+  if words is ["what" | "why", ..] and parse_footage(sentence) is some(name) {
+    return :ask(:footage(name), words[0] == "why" or not sequel.is_empty())
   }
 
   form = plain.parse(words)
@@ -98,6 +98,7 @@ fn parse_footage(sentence: Str) -> notation.Name? {
   var words = words_of(notation.with_hyphens(sentence))
   name = try notation.parse_name(try words.pop())
   opening = question_words(words.join(" ")).join(" ")
+  if opening == "why" and name.letters is not none { return name }  // A bare number is a belief.
   match opening.trim_suffix(" shot") {
     "what about" | "what did you see in" | "what did you make of" => name
     else => none

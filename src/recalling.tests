@@ -117,6 +117,46 @@ test "why explains the beliefs one by one, and recalls nothing" {
   ]
 }
 
+test "why and a beat or a run is short for asking about it and then why" {
+  expect reply(["why 6a"]) == [
+    " 10. The ring passes from the butler to the heroine. [9b 6a]",
+    "   - I saw it in one place, and then in the other.",
+    "       9b  He has the ring on his little finger.",
+    "       6a  The ring sparkles on the heroine's finger.",
+  ]
+  expect reply(["order 4a 1a 2b", "why 1a"]) == [made_nothing]
+  expect reply(["order 7a 11a-b", "why 11a-b"]) == [
+    "  1. There was a captain, a soup and a ring. [7a 11a-b]",
+    "   - The captain comes into the picture.",
+    "       7a  The captain turns his head.                       looks ->",
+    "   - The soup comes into the picture.",
+    "      11a  A bowl of soup steams in the candlelight.",
+    "   - The ring comes into the picture.",
+    "      11b  The ring, lost since take 6, surfaces in it.",
+    "  2. The captain looks at the soup. [7a 11a]",
+    "   - People look at whatever comes next.",
+    "       7a  The captain turns his head.                       looks ->",
+    "      11a  A bowl of soup steams in the candlelight.",
+    "  3. The soup has the ring in it. [11b]",
+    "   - I saw it with my own eyes.",
+    "      11b  The ring, lost since take 6, surfaces in it.",
+  ]
+
+  name = each("3C", "3a-b", "3a..3b", "3d", "15a")
+  due = reply(["what about {name}? why"])
+  expect reply(["why {name}?"]) == due
+  expect reply(["who loves whom", "why {name}", "why"]) == due
+}
+
+test "why and a bare number still means a belief" {
+  expect reply(["why 6a", "why 6"]) == [
+    "  6. The captain proposes to the heroine. [3c 4a]",
+    "   - People speak to whatever comes next.",
+    `       3c  A microphone sinks in. "Will you marry me?"       speaks ->`,
+    "       4a  The heroine's eyes swim with longing.             <- longing",
+  ]
+}
+
 test "she recalls only the beats that are in the cut" {
   expect reply(["what about {each("3", "3a-d", "3a-z")}"]) == reply(["what about 3a-c"])
   expect reply(["what about 3c", "drop 3c", "why"]) == [made_nothing]
@@ -136,7 +176,8 @@ test "the forms all mean the same, whatever their capitals and marks" {
 }
 
 test "her retorts come before a question about footage" {
-  expect reply(["what about 3c? and 4a?"]) == [`"One question at a time, dear."`]
+  expect reply([each("what about 3c? and 4a?", "why 3c? and 4a?", "why? 3c")])
+    == [`"One question at a time, dear."`]
   expect reply(["what did you not see in 3c?"]) == [`"Ask me what I saw, dear, not what I didn't."`]
 }
 
@@ -157,6 +198,11 @@ test "a line that isn't exactly one of the forms is no question about footage" {
     "what did you make 3c",
     "so what about 3c",
     "what 3c",
+    "why 3c 4a",
+    "why not 3c",
+    "why shot 3",
+    "why shot 3c",
+    "“why 3",
   ] {
     expect reply([line]) == [not_followed]
   }
