@@ -169,6 +169,13 @@ test "she says the same of footage that was cut as of footage that was never fil
   expect reply(["what about {name}", "why"]) == [made_nothing]
 }
 
+test "asking changes neither the cut nor the numbers of her beliefs" {
+  asked = each("what about 3c", "what did you see in 12a", "what about 4? why", "why 9b")
+  for line in ["cut", "screen", "why 7", "undo"] {
+    expect reply(["drop 1b", asked, "why", line]) == reply(["drop 1b", line])
+  }
+}
+
 test "the forms all mean the same, whatever their capitals and marks" {
   opening = each("what about", "WHAT did you see in", "“What — did you make of")
   line = "{opening} {each("", "Shot ")}3C{each("", "?", ".", " ??”")}"

@@ -1,9 +1,11 @@
-// Holds her straight answers to a slow model, which knows only the printed words of her retelling.
+// Holds her straight answers, and what she makes of footage, to a slow model that knows only the
+// printed words of her retelling and of the cut.
 import random
 import ./audience/film { Prop, Thing }
 import ./command
 import ./footage { BeatId }
 import ./helpers { named, solutions, strip_of }
+import ./listing
 import ./screening { Screening }
 
 // One numbered belief of the retelling. `words` is its text on one line, without the number.
@@ -213,8 +215,55 @@ test "her straight answers agree with her retelling of each job's cut" {
   Model(Screening(named(each(solutions)))).check_all()
 }
 
-test "her straight answers agree with her retelling of any cut" (seed: u64) {
+fn drawn_cut(seed: u64) -> Screening {
   var ids = List.filled_by(footage.entries.size, id => BeatId(id)), rng = random.new(seed)
   rng.shuffle(edit ids)
-  Model(Screening(strip_of(ids.first_items(rng.below(ids.size + 1))))).check_all()
+  Screening(strip_of(ids.first_items(rng.below(ids.size + 1))))
+}
+
+test "her straight answers agree with her retelling of any cut" (seed: u64) {
+  Model(drawn_cut(seed)).check_all()
+}
+
+// One letter more than the longest shot has.
+const letters = "abcde"
+
+// Each beat in the belief's brackets, with 3a-c written out as 3a, 3b and 3c.
+fn Told.cited(self) -> List<Text> {
+  var beats = List<Text>()
+  for run in (@words.cut('[').1 else panic("no brackets")).trim_suffix("]").words() {
+    (first, last) = (run.cut('-').0.last_bytes(1), run.last_bytes(1))
+    shot = run.cut('-').0.trim_suffix(first)
+    for letter in letters.chars {
+      if first <= "{letter}" <= last { beats.push("{shot}{letter}") }
+    }
+  }
+
+  beats
+}
+
+fn Model.check_footage(self, name: Str, beats: [Text]) {
+  recalled = listing.cut(@screened.cut)
+    .filter(line => beats.any(beat => line.starts_with("{beat.pad_start(7)}  ")))
+  citing = @told.filter(one => one.cited().any(beat => beats.has(beat)))
+  remark = if citing.is_empty() { said("I made nothing of it, dear.") } else { [] }
+  expect @reply("what about {name}?") == recalled + printed(citing) + remark
+  expect @reply("what about {name}? why") == @explained(citing) + remark
+}
+
+// Asks about the shot and each beat and run in it, whether it's in the cut, cut or never filmed.
+fn Model.check_shot(self, shot: Int) {
+  beats = letters.chars.map(letter => "{shot}{letter}")
+  @check_footage("{shot}", beats)
+  for first, beat in beats {
+    @check_footage(beat, [beat])
+    for last in first..beats.size {
+      @check_footage("{beat}-{beats[last]}", beats[first..last + 1])
+    }
+  }
+}
+
+test "asked about footage, she gives a belief just when its brackets cite it" (seed: u64) {
+  model = Model(drawn_cut(seed))
+  for shot in 1..=footage.shot_titles.size + 1 { model.check_shot(shot) }
 }

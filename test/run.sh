@@ -37,6 +37,11 @@ expect_text '"Yes, dear."'
 expect_text '"No, dear."'
 expect_text ', and love takes 3."'
 
+# What she made of each shot of the longest cut, and why.
+{ echo order $(seq 14); printf 'what about %s?\nwhy\n' $(seq 15); } | "$PROGRAM" > out
+expect_text '14b  The microphone hangs alone in the moonlight.'
+expect_text 'I made nothing of it, dear.'
+
 # A question of a megabyte.
 { yes 'well well' | head -n 100000 | tr '\n' ' '; echo 'who has the ring'; } | "$PROGRAM" > out
 expect_text 'The ring passes from the captain to the butler. [3a 9b]'
@@ -48,10 +53,12 @@ many() { yes "$1" | head -n "$2" | tr -d '\n'; }
   many "isn't it " 100000; echo 'who never loved'
   many 'the end ' 100000; echo 'who loves the vicar'
   printf 'is she'; many ' ' 1000000; echo 'angry? why not?'
+  printf 'why 3a'; many . 1000000; echo 3c
   printf 'drop 3a'; many . 1000000; echo 3c
 } | "$PROGRAM" > out
 expect_text 'One question at a time, dear.'
 expect_text 'Ask me what I saw, dear'
 expect_text 'What vicar? I saw no vicar.'
 expect_text 'all I saw in that face.'
+expect_text 'The microphone comes into the picture.'
 expect_text 'Your cut (6 beats): 1a-b 4a-b 9b 6a'
