@@ -12,6 +12,12 @@ pub fn Name.covers(self, id: BeatId) -> Bool {
   entry.shot == @shot and first <= entry.letter <= last
 }
 
+// What `covers` should say. Only claims use this.
+pub spec fn is_named(id: BeatId, name: Name) -> Bool {
+  footage.entries[id].shot == name.shot
+    and if name.letters is some(run) { run.0 <= footage.entries[id].letter <= run.1 }
+}
+
 pub type Mistake = nothing_named | unknown(Text) | repeated(BeatId)
 
 pub fn Mistake.message(self) -> Text {

@@ -6,7 +6,7 @@ import ./audience/voice
 import ./audience/watching { Idea, Impression }
 import ./footage { BeatId }
 import ./listing
-import ./notation { Name }
+import ./notation { Name, is_named }
 import ./page { paragraph }
 import ./strip { Strip }
 
@@ -20,6 +20,11 @@ pub type Query = story(Question) | footage(Name)
 // Whether this is one of the beats that gave her an impression on which the belief rests.
 spec fn is_cause(id: BeatId, belief: Belief, cut: Strip) -> Bool {
   belief.grounds().any(seen => cut.ids.get(seen.earlier) == id or cut.ids.get(seen.later) == id)
+}
+
+// Whether the belief's brackets have a beat of this footage. `report` prints just its causes.
+spec fn cites(belief: Belief, name: Name, cut: Strip) -> Bool {
+  cut.ids.any(id => is_named(id, name) and is_cause(id, belief, cut))
 }
 
 pub fn Screening.new(take cut: Strip) -> Screening {
@@ -83,6 +88,8 @@ pub fn Screening.retell(self) -> List<Text> {
 }
 
 pub fn Screening.reply(self, query: Query, wants_reasons: Bool) -> List<Text> {
+  claim if query is :footage(name) { result == @reply_on_footage(name, wants_reasons) }
+
   match query {
     :story(asked) => @reply_on_story(asked, wants_reasons)
     :footage(name) => @reply_on_footage(name, wants_reasons)
@@ -106,13 +113,42 @@ const made_nothing = "\"I made nothing of it, dear.\""
 
 // She looks for the name in the cut and never in the bin, so she can't recall what she didn't see.
 fn Screening.reply_on_footage(self, name: Name, wants_reasons: Bool) -> List<Text> {
-  citing = viewer.positions_where(@beliefs, belief => @sources(belief).any(id => name.covers(id)))
+  // She gives just the beliefs whose brackets cite the footage, each once and in order.
+  spec named = @cut.ids.filter(id => is_named(id, name))
+  spec due = range_list(0, @beliefs.size).filter(index => cites(@beliefs[index], name, @cut))
+  claim result == match (wants_reasons, due.is_empty()) {
+    (false, false) => named.map(id => listing.beat_line(id)) + due.flat_map(index => @report(index))
+    (false, true) => named.map(id => listing.beat_line(id)) + [made_nothing]
+    (true, false) => due.flat_map(index => @explain(index))
+    (true, true) => [made_nothing]
+  }
+
+  // Footage that isn't in the cut gets nothing out of her, whether or not it was ever filmed.
+  claim before listing.beat_line(id, _) { @cut.ids.has(id) }
+  claim if not @cut.ids.any(id => is_named(id, name)) { result == [made_nothing] }
+
+  citing = @beliefs_citing(name)
+  prove citing == due
   recalled = if wants_reasons { [] } else { @recall(name) }
   if citing.is_empty() { return recalled + [made_nothing] }
   recalled + citing.flat_map(index => if wants_reasons { @explain(index) } else { @report(index) })
 }
 
+fn Screening.beliefs_citing(self, name: Name) -> List<Size> {
+  claim result == range_list(0, @beliefs.size).filter(index => cites(@beliefs[index], name, @cut))
+
+  viewer.positions_where(@beliefs, belief => @is_citing(belief, name))
+}
+
+fn Screening.is_citing(self, belief: Belief, name: Name) -> Bool {
+  claim result == cites(belief, name, @cut)
+
+  @sources(belief).any(id => name.covers(id))
+}
+
 fn Screening.recall(self, name: Name) -> List<Text> {
+  claim result == @cut.ids.filter(id => is_named(id, name)).map(id => listing.beat_line(id))
+
   @cut.ids.filter(id => name.covers(id)).map(id => listing.beat_line(id))
 }
 
