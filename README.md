@@ -62,6 +62,27 @@ the next line.
          Counts -3.
     "That makes 0, and love takes 3."
 
+## Questions about footage
+To learn what some footage is doing for you, ask "what about F", "what did you see in F" or "what
+did you make of F". F is one shot (`4`), beat (`3c`) or run (`3a-b`), and "shot" may come before it.
+She recalls those of its beats that are in your cut, and gives each belief that cites any of them.
+
+    > order 4a 1a 2b
+    Your cut (3 beats): 4a 1a 2b
+
+    > what did you see in shot 2?
+         2b  The captain waits, handsome and blank.
+      1. There was a heroine and a captain. [4a 2b]
+
+    > what about 1a?
+         1a  The heroine sits at dinner, perfectly still.
+    "I made nothing of it, dear."
+
+Footage that isn't in your cut gets just that remark, even if there's no such footage.
+
+With `why` or `why not`, after the question mark or on the next line, she explains those beliefs
+and recalls nothing. `why 3c` and `why 3a-b` are short for that, but `why 3` is belief number 3.
+
 ## Words that she doesn't know
 She knows the heroine, captain, butler, spaniel, soup, ring, rose, microphone and clapperboard, by
 those names and a few more, such as "dog" and "she". Any other word after "a", "an" or "the" gets
@@ -123,6 +144,15 @@ one, and that names nothing she hasn't seen.
   the sum of those counts, and it's under 3. Printing the numbers is only tested.
 - Her reasons for any no are among her beliefs about the cut as it stands.
 
+**A question about footage gets the beliefs that cite it (12, 13).** These are about a line that she
+takes for one.
+- She gives a belief just when it cites a beat of that footage, once and in order, or else says that
+  she made nothing of it. With "why", she explains the same beliefs.
+- Without "why", she first recalls just those of its beats that are in the cut, in the cut's order.
+- If none of it is in the cut, she says only that she made nothing of it, whether or not it was ever
+  filmed (1, 7).
+- No question changes the cut, and her beliefs and their numbers depend on nothing else.
+
 **An edit changes only what it names (5).**
 - No beat is in the cut twice. A splice, a drop or a trim leaves the other footage in its order, and
   one that's refused changes nothing. A splice lands at the spot that it's given.
@@ -143,6 +173,8 @@ the compiler doesn't prove safe are checked at run time.
 - Which beliefs follow a No, which are her reasons for a no about anything but love, and that "who"
   and "what" cover everyone and both props. Every plain question is tried against a slow model that
   reads only her printed retelling.
+- That the brackets, as printed, match the footage that you asked about. Every shot, beat and run
+  is tried against the same slow model.
 - That her words name nothing but what she has seen and what you've just asked about (1). Her rule
   on engagements is the exception, as it speaks of "a ring" whatever is in the cut.
 - That she says who has a prop when she first sees it, and that her last word on a prop leaves it

@@ -47,6 +47,12 @@ const help = """
 
   For sad, you may say happy, angry, bored, disgusted or guilty, and for about,
   with, at or by. She'll say who has the rose, too.
+
+  Before you drop a shot, a beat or a run, ask what it's doing for you. Follow
+  up with why, or just type why 3c or why 3a-b, to hear her reasons.
+
+    what about 3c?                   what did you see in shot 4?
+    what did you make of 3a-b?
   """
 
 pub type Session {

@@ -103,6 +103,13 @@ test "the plain questions in the help really are plain" {
   expect help.lines().all(line => line.size < 80)
 }
 
+test "the help shows each form of question about footage" {
+  form =
+    each("what about 3c?", "what did you see in shot 4?", "what did you make of 3a-b?", "why 3c")
+  expect help.contains(form)
+  expect command.parse(form) is :ask(:footage(_), _)
+}
+
 test "undo skips the edits that did nothing" {
   expect reply(["order 1", "drop 1a", "drop 1a", "add 1c", "undo"]) == "Your cut (3 beats): 1a-c"
   expect reply(["clear", "undo", "undo"]) == "There's nothing to undo."
