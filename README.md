@@ -103,12 +103,16 @@ That rule has a limit, since she goes by a word's place and not its meaning.
 ## What's proved
 These hold for every cut. The numbers are those of the rules in NOTES.md.
 
+The proofs begin once your line has been read, so they don't show that she understood it. For a
+question about the story, they end once she has chosen her answer, and printing it is only tested.
+They take each beat as `footage` logs it, and they don't rule out a crash.
+
 **She knows only your cut (1).**
 - Her retelling, her answers and `why` depend only on the cut as it stands and on what you ask,
   however the cut was reached. All that she keeps is your last question, for a bare `why`.
-- She has a belief about a person or a thing just when it's on the screen. A question that she takes
-  to name anything else gets no beliefs out of her. Unless she turns the question away, her remark
-  comes just from your word for the first such thing, whether or not it's in the bin (7).
+- She has a belief about a person or a thing just when it's on the screen.
+- If she finds anything else named in your question, she gives no beliefs. That her remark doesn't
+  show whether the thing is in the bin (7) is only tested.
 - A line that she takes for two questions, or for one about what didn't happen, gets her retort and
   no beliefs.
 
@@ -119,7 +123,7 @@ These hold for every cut. The numbers are those of the rules in NOTES.md.
   NOTES.md call for it, with the weights given there. A conclusion rests on what its rule needs, and
   on nothing else. For a love, that's every sign for or against it.
 - The shots cited beside a belief, and the beats that `why` lists, are just those that it rests on.
-  This proof stops at the list of beats: writing out their names is only tested.
+  Writing out their names is only tested.
 - She never has anyone marry a suitor whom she says they've turned down, unless they make a proposal
   of their own. In this footage, only the captain proposes.
 - No move of the ring is both a theft and the grounds of an engagement (8).
@@ -131,21 +135,20 @@ These hold for every cut. The numbers are those of the rules in NOTES.md.
   counts a gift of the rose cites both of its positions.
 
 **People look forward and react back (4).**
-- A look or a line is aimed at the next thing on the screen other than that person. A feeling is
-  about the last such thing, and an answer is to the last question from someone else. In a beat
-  with the microphone in it, that thing is the microphone.
+- People look at and speak to the next thing on the screen other than themselves, and react to the
+  last such thing. If the microphone is in that other beat, it's the thing, whoever else is there.
+- An answer is to the last question from someone else.
 - She misses no look, line, feeling or answer, and counts none twice.
 
-**A plain question gets a straight answer (9, 10, 11).** These are about a line that she takes for
-one, and that names nothing she hasn't seen.
-- Without "why", she says Yes just when one of her beliefs bears it out, and No just when none does.
-  With a yes, she gives just the beliefs that say so.
-- Her reasons against a love are just its signs, each counted at its weight in NOTES.md. Her sum is
-  the sum of those counts, and it's under 3. Printing the numbers is only tested.
+**A plain question gets a straight answer (9, 10, 11).** These hold if she has seen everything that
+it names.
+- Asked for a yes or a no, she says Yes just when one of her beliefs bears it out, and No just when
+  none does. With a yes, she gives just the beliefs that say so.
+- Her reasons against a love are just its signs, each counted at its weight in NOTES.md. The counts
+  add up to her sum, and it's under 3.
 - Her reasons for any no are among her beliefs about the cut as it stands.
 
-**A question about footage gets the beliefs that cite it (12, 13).** These are about a line that she
-takes for one.
+**A question about footage gets the beliefs that cite it (12, 13).**
 - She gives a belief just when it cites a beat of that footage, once and in order, or else says that
   she made nothing of it. With "why", she explains the same beliefs.
 - Without "why", she first recalls just those of its beats that are in the cut, in the cut's order.
@@ -155,18 +158,16 @@ takes for one.
 
 **An edit changes only what it names (5).**
 - No beat is in the cut twice. A splice, a drop or a trim leaves the other footage in its order, and
-  one that's refused changes nothing. A splice lands at the spot that it's given.
+  one that's refused changes nothing.
+- A drop or a trim takes out just what you asked it to. Where `add` and `move` put the footage is
+  only tested, and so is that no good edit is refused.
 - Nothing but an edit or `undo` changes the cut, and `undo` brings back the cut from before the last
   edit that changed it.
 
-The proofs start from a line that has been read as a command, and from the beats as `footage` logs
-them. They cover the calls that return, so they don't rule out a panic. Indexes and arithmetic that
-the compiler doesn't prove safe are checked at run time.
-
 ## What's only tested
 - Reading a line: which command it is, which footage it names, what a question asks, which of its
-  words name things (7), and whether she turns it away. Also that an edit which can be made is
-  handed on as you typed it.
+  words name things (7), and whether she turns it away.
+- That `why 4` explains belief number 4, and not another.
 - That each beat shows what its description says.
 - Which of her beliefs answer a question by its topic, and other remarks, such as "I never saw it
   change hands."
@@ -179,8 +180,8 @@ the compiler doesn't prove safe are checked at run time.
   on engagements is the exception, as it speaks of "a ring" whatever is in the cut.
 - That she says who has a prop when she first sees it, and that her last word on a prop leaves it
   with its last holder in the cut.
-- Her wording, the spelling of shot names and the wrapping of lines, and that every belief in a
-  retelling or an answer gets printed.
+- Her wording, the spelling of shot names and the wrapping of lines. Also that a retelling or an
+  answer is printed as she chose it, with its Yes or No, its counts and each of its beliefs.
 - That each job can be done (6), how jobs are marked, and that the game can be played to its end.
 
 ## The code
