@@ -69,3 +69,68 @@ In a scratch copy, each of these slips left all 85 claims proved, and each faile
 - a different remark for a thing that was cut than for one that was never filmed (rule 7)
 - putting every splice first, whatever spot was typed
 - explaining belief 1, whatever number follows `why`
+
+## 2027-01-07, second review, at d7e1b41
+Three more bugs, again in questions that she answers by their topic. None loses work. The code
+hasn't changed since the review above, so its bugs are still open.
+
+### Bugs, worst first
+1. **She denies a declaration of love that's in her own retelling.**
+   - Input: `order 3b 1a 2d`, then `did he say he loved her?`, `did he declare his love?` or, in her
+     own words, `who swears undying love to the heroine?`
+   - Right answer: "2. The captain swears undying love to the heroine. [3b 1a]", which "what did he
+     say?" gets. His scowl cancels the love, but she still heard him say it.
+   - She said: `"I saw nothing of the kind."` `why` repeats it.
+   - Where the love does take, as on the opening cut, she gives that and leaves out the declaration.
+
+2. **Asked about "his" feelings, she gives the heroine's.**
+   - Input: `order 3c 4a`, then `what are his feelings?` or `who is his love?`
+   - Right answer: `"I saw nothing of the kind."`, which "what are the captain's feelings?" gets.
+     NOTES.md says that a pronoun counts as a name and that "he" is the captain, and "what are her
+     feelings?" does get just the heroine's.
+   - She said, with no remark: `4. The heroine is in love with the microphone.` To the first
+     question she also gave the heroine's longing.
+   - After `order 8a 4a`, which has no captain, "what are his feelings?" gets the heroine's love for
+     the butler, while "how does he feel?" gets "Whom do you mean by 'he', dear?"
+
+3. **She says that she didn't see the proposal, and then gives it.**
+   - Input, on the opening cut: `who did he ask to marry him?`
+   - Right answer: beliefs 6 and 13 with no remark, which "who does he propose to?" gets.
+   - She said: `"I didn't see that, but I'll tell you what I did see."`, and then `6. The captain
+     proposes to the heroine.` and 13.
+   - Likewise "who did he ask to carry him?" after `order 2c 4b`, and "did she accept the soup?"
+     after `order 11a 8b 4b`.
+
+### For the owner to decide
+These are on the opening cut unless another is given.
+- **`move` puts trimmed footage back.** After `order 3a-b 4a`, `move 3 first` adds 3c and 3d, and
+  the heroine's love goes from the captain to the microphone. `help` says that `move` is the same as
+  `add`, but `drop 3` and "what about 3?" take 3 for the part that's in the cut. `undo` works.
+- **`cut 3` drops shot 3,** and so does `cut 3?`. `help` gives `cut` only as "list your cut",
+  straight after `bin 3 4`, which lists. The new cut is printed, and `undo` works.
+- **A long cut can't be pasted back.** The list after "Your cut" is the only way to keep work, and
+  it wraps, at about 15 separate beats. Pasted after `order`, its first line becomes the whole cut,
+  and the next gets "I don't follow".
+- **An "or" makes her forget whom I asked about.** "who loves the captain or the butler?" gets the
+  loves for the microphone and the heroine, and "does the captain love the butler or not?" gets his
+  love for the heroine. Neither has the "I didn't see that" which "and" gets.
+- **A question about "the proposal" never gets the yes or the no.** "what did she say to the
+  proposal?" gets just "The heroine answered the captain's proposal, but it was put to another",
+  after both `order 3c 11a 4b` and `order 3c 11a 5a`. `why` does show which it was.
+- **A polite opening changes the topic.** "I'd like to know who has the ring" gets "I didn't see
+  that" and everyone's feelings. "who would you say has the ring?" gets that and everyone's lines.
+- **She can recall a spaniel that she then denies.** After `order 13b 1a`, "what about 13b?" prints
+  "He treads where the spaniel has been", and "did you see the spaniel?" gets "What spaniel?" The
+  ticket asks for the lines as `cut` prints them, but README.md says that her words name only what
+  she has seen.
+
+### What I tried, with nothing wrong
+All on the built program.
+- 3,000 cuts, most of them near a job's solution, against a model of my own: every conclusion, every
+  job's marks, and 67,000 plain questions, with their Yes or No and the sums against a love.
+- The six jobs out of order to THE END, with a finished job screened again, and an empty cut.
+- Dropping each of 215 beats that she "made nothing of". Her beliefs and their numbers never
+  changed.
+- 25,000 of her own sentences put back to her as questions. Only the declaration (bug 1) was denied.
+- A real terminal, with arrow keys and Ctrl-D, and with the output piped. Also a closed input, a
+  folder as input and a full disk, each of which gets a message.
