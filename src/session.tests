@@ -18,6 +18,29 @@ test "each edit reports the new cut" {
   expect reply(["clear", "cut"]) == "Your cut is empty."
 }
 
+test "a move leaves trimmed footage out, and an add puts it back" {
+  moves: List<Str> = ["order 3a-b 4a", "move 3 last", "move 3b-d before 4", "move 4 7 3 first"]
+  expect reply(["order 3a-b 4a", "move 3 first"]) == "That leaves the cut as it was."
+  expect reply(moves[..2]) == "Your cut (3 beats): 4a 3a-b"
+  expect reply(moves[..3]) == "Your cut (3 beats): 3b 4a 3a"
+  expect reply(moves) == "Your cut (3 beats): 4a 3a-b"
+  expect reply(moves + ["undo"]) == "Your cut (3 beats): 3b 4a 3a"
+  expect reply(["order 3a-b 4a", "add 3 first"]) == "Your cut (5 beats): 3a-d 4a"
+}
+
+test "a move is refused for its footage before it's refused for its spot" {
+  (line, reason) = each(
+    ("move 7 first", "That footage isn't in your cut."),
+    ("move 3c after 5a", "That footage isn't in your cut."),
+    ("move 3e first", `There's no footage called "3e". Names look like 3, 3b or 3a-c: see bin.`),
+    (
+      "move 4a after 5a",
+      "To splice before or after something, name other footage that's in your cut.",
+    ),
+  )
+  expect reply(["order 3a-b 4a", line]) == reason
+}
+
 test "cut and bin take footage too" {
   expect reply(["order 3", "cut 3c"]) == "Your cut (3 beats): 3a-b 3d"
   expect reply(["bin 2a 14a"])
