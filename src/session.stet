@@ -1,6 +1,7 @@
 // One sitting at the editing bench: takes a line, and returns the lines to print.
 import ./command { Command, Edit }
 import ./desk { Desk }
+import ./footage { BeatId }
 import ./listing
 import ./notation
 import ./page { paragraph }
@@ -124,6 +125,11 @@ pub fn Session.respond(edit self, line: Str) -> List<Text> {
     }
   } else {
     has_same_cuts(self, old self)
+  }
+
+  // A move never changes which beats are in the cut.
+  claim if command.words_of(line) is ["move", ..] {
+    every id: BeatId { @cut.ids.has(id) == (old @cut).ids.has(id) }
   }
 
   meant = command.parse(line) catch mistake { return paragraph(mistake.message()) }

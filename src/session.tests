@@ -41,6 +41,28 @@ test "a move is refused for its footage before it's refused for its spot" {
   expect reply(["order 3a-b 4a", line]) == reason
 }
 
+test "a move does what an add would, with just the named beats that are in the cut" (
+  kept: BeatId,
+  rest: List<BeatId>,
+  picked: BeatId,
+  more: List<BeatId>,
+  anchor: BeatId,
+) {
+  (cut, piece) = (strip_of([kept] + rest).ids, strip_of([picked] + more).ids)
+  present = piece.filter(id => cut.has(id))
+  order = "order {notation.format(cut)}"
+  shot = footage.entries[anchor].shot
+  for spot in ["", "first", "last", "before {shot}", "after {shot}"] {
+    due = if present.is_empty() {
+      "drop {notation.format(piece)}"
+    } else {
+      "add {notation.format(present)} {spot}"
+    }
+
+    expect reply([order, "move {notation.format(piece)} {spot}"]) == reply([order, due])
+  }
+}
+
 test "cut and bin take footage too" {
   expect reply(["order 3", "cut 3c"]) == "Your cut (3 beats): 3a-b 3d"
   expect reply(["bin 2a 14a"])
