@@ -22,6 +22,7 @@
 11. Her reasons for a no come only from my cut.
 12. Asked about footage, she gives a belief just when its brackets cite that footage.
 13. Asking changes neither my cut nor the numbers of her beliefs.
+14. `move` never changes which beats are in my cut.
 
 ## Other rules
 - A microphone in the picture is what people look at, speak to and react to, whoever else is in it.
@@ -56,6 +57,8 @@
 - The ring on its velvet is in nobody's hands, so it's neither end of a handover.
 - She forgets earlier screenings.
 - There's one print of each beat, so adding one that's already in the cut moves it.
+- `move` does what `add` would with just those of the named beats that are in the cut. If there are
+  none, it's refused as `drop` would be, even if there's also nothing to splice next to.
 - A question is about the cut as it stands, screened or not. Belief numbers last until the next edit.
 - A job that wants two people to marry takes their engagement whichever of them began it.
 - A job is marked only by `screen`. Jobs may be done in any order, and the cut carries over.

@@ -6,7 +6,12 @@ import ./notation
 import ./screening { Query }
 import ./strip { Spot, Strip }
 
-pub type Edit = splice(Strip, Spot) | remove(Strip) | trim(Strip) | replace(Strip)
+pub type Edit =
+  | splice(Strip, Spot)
+  | move(Strip, Spot)
+  | remove(Strip)
+  | trim(Strip)
+  | replace(Strip)
 
 pub type Command =
   | change(Edit)
@@ -49,7 +54,10 @@ pub fn parse(line: Str) -> Command {
     ["bin" | "shots" | "takes"] => :show_bin
     ["bin" | "show", _, ..] => :show(notation.parse(operands(line)))
     ["cut" | "list" | "show"] => :show_cut
-    ["add" | "move", ..] => :change(parse_splice(operands(line)))
+    ["add" | "move", ..] => {
+      (piece, spot) = parse_splice(operands(line))
+      :change(if words[0] == "add" { :splice(piece, spot) } else { :move(piece, spot) })
+    }
     ["drop" | "remove" | "cut", ..] => :change(:remove(notation.parse(operands(line))))
     ["trim", ..] => :change(:trim(notation.parse(operands(line))))
     ["order", ..] => :change(:replace(notation.parse(operands(line))))
@@ -116,14 +124,14 @@ fn is_negative(sentence: Str) -> Bool {
   words[at..].any(word => word is "not" | "never")
 }
 
-fn parse_splice(words: [Text]) -> Edit {
+fn parse_splice(words: [Text]) -> (Strip, Spot) {
   at = words.find_where(word => word is "first" | "last" | "before" | "after") else words.size
   piece = notation.parse(words[..at])
   match words[at..] {
-    [] | ["last"] => :splice(piece, :last)
-    ["first"] => :splice(piece, :first)
-    ["before", ..] => :splice(piece, :before(notation.parse(words[at + 1..])))
-    ["after", ..] => :splice(piece, :after(notation.parse(words[at + 1..])))
+    [] | ["last"] => (piece, :last)
+    ["first"] => (piece, :first)
+    ["before", ..] => (piece, :before(notation.parse(words[at + 1..])))
+    ["after", ..] => (piece, :after(notation.parse(words[at + 1..])))
     else => fail notation.Mistake.unknown(words[at])
   }
 }

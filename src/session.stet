@@ -18,7 +18,8 @@ const help = """
     bin 3 4              list just those shots
     cut                  list your cut
     add 7b               splice footage in at the end
-    add 7b after 4a      ...or after, before, first, last (move does the same)
+    add 7b after 4a      ...or after, before, first, last
+    move 3 first         like add, but only the beats that are in your cut
     drop 9b              take footage out
     trim 3b-c            keep only this much of shot 3
     order 1b 3 4a-b      replace the whole cut (clear empties it)
@@ -178,7 +179,7 @@ fn Session.why(edit self, number: Int?) -> List<Text> {
 }
 
 fn Session.apply(edit self, change: Edit) -> List<Text> {
-  cut = edited(@cut, change) catch _ { return paragraph(refusal(change)) }
+  cut = edited(@cut, change) catch _ { return paragraph(refusal(change, @cut)) }
   if cut.ids == @cut.ids { return ["That leaves the cut as it was."] }
   @earlier_cuts.push(@cut)
   @load(cut)
@@ -198,7 +199,7 @@ fn edited(take cut: Strip, change: Edit) -> Strip {
   // The footage that wasn't named is all still there, in its order.
   claim if succeeds {
     match change {
-      :splice(piece, _) => result.ids.filter(id => not piece.ids.has(id))
+      :splice(piece, _) | :move(piece, _) => result.ids.filter(id => not piece.ids.has(id))
         == (old cut).ids.filter(id => not piece.ids.has(id))
       :remove(piece) => result.ids == (old cut).ids.filter(id => not piece.ids.has(id))
       :trim(piece) => result.ids == (old cut).ids.filter(id => strip.survives_trim(id, piece))
@@ -208,6 +209,7 @@ fn edited(take cut: Strip, change: Edit) -> Strip {
 
   match change {
     :splice(piece, spot) => cut.splice(piece, spot)
+    :move(piece, spot) => cut.move(piece, spot)
     :remove(piece) => cut.remove(piece)
     :trim(piece) => cut.trim_to(piece)
     :replace(piece) => cut = piece
@@ -216,10 +218,13 @@ fn edited(take cut: Strip, change: Edit) -> Strip {
   cut
 }
 
-fn refusal(change: Edit) -> Str {
+fn refusal(change: Edit, cut: Strip) -> Str {
+  not_in_cut = "That footage isn't in your cut."
   match change {
-    :splice(_, _) => "To splice before or after something, name other footage that's in your cut."
+    :move(piece, _) if not cut.has_any_of(piece) => not_in_cut
+    :splice(_, _) | :move(_, _) =>
+      "To splice before or after something, name other footage that's in your cut."
     :trim(_) => "Not all of that is in your cut. A trim only shortens: use add to put beats back."
-    :remove(_) | :replace(_) => "That footage isn't in your cut."
+    :remove(_) | :replace(_) => not_in_cut
   }
 }

@@ -121,7 +121,6 @@ test "dots anywhere else are only punctuation" {
 test "a command's other names do the same" {
   (other, usual) = each(
     ("remove 3a", "drop 3a"),
-    ("move 7", "add 7"),
     ("show 7", "bin 7"),
     ("shots", "bin"),
     ("takes", "bin"),

@@ -27,6 +27,8 @@ pub fn Strip.push(edit self, id: BeatId) -> Bool {
   true
 }
 
+pub fn Strip.has_any_of(self, piece: Strip) -> Bool { piece.ids.any(id => @ids.has(id)) }
+
 // Splices `piece` in at `spot`, first lifting out any of it that's already here.
 pub fn Strip.splice(edit self, piece: Strip, spot: Spot) {
   spec others = (old @ids).filter(id => not piece.ids.has(id))
@@ -72,12 +74,24 @@ fn position(ids: [BeatId], spot: Spot) -> Int? {
   }
 }
 
+// Moves whatever part of `piece` is here to `spot`, in the piece's order.
+pub fn Strip.move(edit self, piece: Strip, spot: Spot) {
+  claim every id: BeatId { @ids.has(id) == (old @ids).has(id) }
+  claim @ids.filter(id => not piece.ids.has(id)) == (old @ids).filter(id => not piece.ids.has(id))
+
+  if not @has_any_of(piece) { fail NotInStrip {} }
+  present = Strip { ids: piece.ids.filter(id => @ids.has(id)) }
+  proof filter_same(@ids, id => not present.ids.has(id), id => not piece.ids.has(id))
+  @splice(present, spot)
+  proof filter_same(@ids, id => not present.ids.has(id), id => not piece.ids.has(id))
+}
+
 // Removes whatever part of `piece` is here.
 pub fn Strip.remove(edit self, piece: Strip) {
   claim fails == not piece.ids.any(id => (old @ids).has(id))
   claim @ids == if fails { old @ids } else { (old @ids).filter(id => not piece.ids.has(id)) }
 
-  if not piece.ids.any(id => @ids.has(id)) { fail NotInStrip {} }
+  if not @has_any_of(piece) { fail NotInStrip {} }
   @ids.retain(id => not piece.ids.has(id))
 }
 
