@@ -173,6 +173,21 @@ test "a roundabout question gets the same answer as a simpler one" {
   expect answer(roundabout) == answer(simpler)
 }
 
+test "his feelings are the captain's" {
+  line = each("what are his feelings?", "who is his love?", "who is his loved one?")
+  expect answer(line, "3c 4a") == ["I saw nothing of the kind."]
+  expect answer(line, "8a 4a") == ["Whom do you mean by 'his', dear?"]
+  expect answer("who is his love?", "1a 7b 4a") == ["The captain is in love with the heroine"]
+}
+
+test "his names nobody after a name, or straight before one" {
+  expect answer("does she return his love?", "1a 7b 4a")
+    == ["The heroine is in love with the captain"]
+  expect answer("where is his ring?", "6a 9b")
+    == ["The heroine has the ring", "The ring passes from the heroine to the butler"]
+  expect answer("is the vicar his rival?") == ["What vicar? I saw no vicar."]
+}
+
 test "a leading question gets nothing from footage that was cut" {
   expect answer("Does she love the spaniel?") == ["What spaniel? I saw no spaniel."]
   expect answer("Does she love the dog?") == ["What dog? I saw no dog."]
