@@ -188,6 +188,34 @@ test "his names nobody after a name, or straight before one" {
   expect answer("is the vicar his rival?") == ["What vicar? I saw no vicar."]
 }
 
+type Picks = List<u8> where it.size <= 4
+
+fn picked(picks: Picks, choices: Str) -> List<Text> {
+  phrases = choices.split(',').list()
+  picks.map(pick => "{phrases[Int(pick) % phrases.size]}")
+}
+
+const phrases_for_his = "who,was,by,and,or,between,loved,love,feelings,rival,proposal,said,holding,"
+  + "the vicar,the butler,she,her,dog,ring"
+
+test "his stands for the captain's, unless a name comes earlier or straight after it" (
+  ids: List<BeatId>,
+  earlier: Picks,
+  later: Picks,
+) {
+  screened = Screening(strip_of(ids))
+  for opening in 0..=earlier.size {
+    before = picked(earlier, phrases_for_his).first_items(opening).join(" ")
+    after = "{picked(later, phrases_for_his).join(" ")} in the story"
+    near = command.words_of(before) + command.words_of(after).first_items(1)
+    meaning = if near.any(word => nouns.words().has(word)) { "their" } else { "the captain's" }
+    due = answer_after(screened, "so {before} {meaning} {after}").map(
+      line => line.replace("What captain? I saw no captain.", "Whom do you mean by 'his', dear?")
+    )
+    expect answer_after(screened, "so {before} his {after}") == due
+  }
+}
+
 test "a leading question gets nothing from footage that was cut" {
   expect answer("Does she love the spaniel?") == ["What spaniel? I saw no spaniel."]
   expect answer("Does she love the dog?") == ["What dog? I saw no dog."]
