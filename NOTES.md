@@ -30,6 +30,8 @@
 - She knows the cast by their roles. In a question, "she" is the heroine and "he" is the captain.
 - Asked about things that she hasn't seen, she names the first, by the word in the question.
 - A pronoun counts as a name, except for "her" straight before another name, as in "her ring".
+- "His" names the captain, unless one of her names comes earlier in the question or straight after
+  it. It never hides an unknown word, so "is the vicar his rival?" gets "What vicar?"
 - She answers for everyone that a question lists. "Are A and B in love?" and "are A and B engaged?"
   mean with each other.
 - She takes one question to a line, and turns the line away if any word but a lone "why" or "why

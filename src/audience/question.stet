@@ -74,9 +74,23 @@ fn key_words(topic: Topic) -> Text {
 
 fn thing_at(words: [Text], at: Size) -> Thing? {
   word = try words.get(at)
-  is_possessive =
-    word == "her" and words.get(at + 1) is some(next) and thing_called(next) is not none
-  if is_possessive { none } else { thing_called(word) }
+  if word == "her" and is_before_a_name(words, at) { none } else { thing_called(word) }
+}
+
+fn is_before_a_name(words: [Text], at: Size) -> Bool {
+  words.get(at + 1) is some(next) and thing_called(next) is not none
+}
+
+// What each word of a whole question names. "His" is the captain only as its first name, and not
+// in "does she return his love?" or "his ring".
+fn things_by_word(words: [Text]) -> List<Thing?> {
+  var things = List.filled_by(words.size, at => thing_at(words, at))
+  first = words.find_where(word => word == "his" or thing_called(word) is not none)
+  if first is some(at) and words[at] == "his" and not is_before_a_name(words, at) {
+    things[at] = :captain
+  }
+
+  things
 }
 
 const idioms = "end ending start beginning opening middle rest film movie picture plot cut shot "
@@ -99,39 +113,37 @@ fn is_strange_noun(words: [Text], at: Size) -> Bool {
     and thing_at(words, at + 1) is none
 }
 
-fn names_in(words: [Text]) -> List<Name> {
+fn names_in(words: [Text], things: [Thing?]) -> List<Name> {
   var names = List<Name>()
   for at, word in words {
-    thing = thing_at(words, at)
+    thing = things[at]
     if thing is not none or is_strange_noun(words, at) { names.push(Name { thing, word }) }
   }
 
   names
 }
 
-fn things_in(words: [Text]) -> List<Thing> {
-  var things = List<Thing>()
-  for at in 0..words.size {
-    if thing_at(words, at) is some(thing) { things.push(thing) }
-  }
-
-  things
-}
-
 pub fn parse(words: [Text]) -> Question? {
-  named = names_in(words)
-  (topic, at) = find_topic(words) else {
+  things = things_by_word(words)
+  named = names_in(words, things)
+  (topic, at) = find_topic(words, things) else {
     if named.all(name => name.thing is none) { return none }
     return Question { topic: :anything, named }
   }
 
-  (subjects, objects) = (subjects_in(words[..at]), objects_in(words[at..]))
+  subjects = subjects_in(words[..at], things[..at])
+  objects = objects_in(words[at..], things[at..])
   if is_passive(words, at) {
     by_at = at + (words[at..].find("by") else words.size - at)
 
     // "What was said to her?" has no name before its key word.
-    whom = if subjects.is_empty() { objects_in(words[at..by_at]) } else { subjects }
-    Question { topic, named, who: objects_in(words[by_at..]), whom }
+    whom = if subjects.is_empty() {
+      objects_in(words[at..by_at], things[at..by_at])
+    } else {
+      subjects
+    }
+
+    Question { topic, named, who: objects_in(words[by_at..], things[by_at..]), whom }
   } else if subjects.is_empty() and objects.size > 1 and words.has("between") {
     Question { topic, named, who: objects, whom: objects }
   } else if subjects.size > 1 and objects.is_empty() and is_about_a_couple(words, topic) {
@@ -142,15 +154,15 @@ pub fn parse(words: [Text]) -> Question? {
 }
 
 // All of a list of names, or else the last, as in "does the butler know who she loves?"
-fn subjects_in(words: [Text]) -> List<Thing> {
-  things = things_in(words)
-  first = words.find_where(word => thing_called(word) is not none) else return []
-  if words[first..].any(word => word is "and" | "or") { things } else { copy things.last_items(1) }
+fn subjects_in(words: [Text], things: [Thing?]) -> List<Thing> {
+  first = things.find_where(thing => thing is not none) else return []
+  found = things.filter_map(thing => thing)
+  if words[first..].any(word => word is "and" | "or") { found } else { copy found.last_items(1) }
 }
 
 // She answers "this or that?" as she would "which?"
-fn objects_in(words: [Text]) -> List<Thing> {
-  if words.has("or") { [] } else { things_in(words) }
+fn objects_in(words: [Text], things: [Thing?]) -> List<Thing> {
+  if words.has("or") { [] } else { things.filter_map(thing => thing) }
 }
 
 const words_for_anyone = "who whom what which anyone anybody anything someone somebody something"
@@ -183,8 +195,8 @@ fn is_passive(words: [Text], at: Size) -> Bool {
 
 // Returns the topic and the position of its key word. Earlier topics win, so that "does he look
 // angry?" is about a feeling.
-fn find_topic(words: [Text]) -> (Topic, Size)? {
-  mentions_prop = Prop.all.any(prop => things_in(words).has(prop.thing))
+fn find_topic(words: [Text], things: [Thing?]) -> (Topic, Size)? {
+  mentions_prop = Prop.all.any(prop => things.has(prop.thing))
     or words.any(word => word is "hands" | "prop" | "props" | "holding")
   for topic in Topic.all {
     if topic == :props and not mentions_prop { continue }  // Its key words are too common.
@@ -248,7 +260,7 @@ pub fn Question.answer(self, beliefs: [Belief], wants_reasons: Bool) -> Answer {
 }
 
 fn never_saw(word: Str) -> Text {
-  if word is "she" | "her" | "he" | "him" { return "Whom do you mean by '{word}', dear?" }
+  if word is "she" | "her" | "he" | "him" | "his" { return "Whom do you mean by '{word}', dear?" }
   "What {word}? I saw no {word}."
 }
 
