@@ -49,6 +49,26 @@ test "love is turned around by a passive, and not by the word by" {
   expect answer("Is it true the captain loved her?") == [his]
 }
 
+test "whoever was disgusted or bored does the feeling" {
+  expect answer("what disgusted the heroine?", "11a 4c 13b")
+    == ["The heroine is revolted by the soup"]
+  expect answer(each("who revolted him?", "who is disgusted by the heroine?"), "11a 4c 13b")
+    == ["The captain is revolted by the heroine"]
+  expect answer("what bored the heroine?", "11a 1c") == ["The heroine is bored stiff by the soup"]
+  expect answer("who delighted in the soup?", "11a 6b")
+    == ["The heroine is delighted with the soup"]
+}
+
+test "the woman he loved is his love, and not hers" {
+  line = each(
+    "who was the woman he loved?",
+    "who was the woman the captain loved?",
+    "who was the woman loved by?",
+  )
+  expect answer(line, "1a 7b 4a") == ["The captain is in love with the heroine"]
+  expect answer("was he loved by her?", "1a 7b 4a") == ["The heroine is in love with the captain"]
+}
+
 // Puts two names in place of the 1 and the 2 in a form of words.
 fn filled_in(form: Str, one: Thing, other: Thing) -> Text {
   form.replace("1", "the {one.name}").replace("2", "the {other.name}")
