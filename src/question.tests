@@ -116,6 +116,41 @@ test "she tells who loves whom, in the active or the passive" (seed: u64) {
   }
 }
 
+test "of two names straight before loved, the second does the loving" (seed: u64) {
+  screened = shuffled_bin(seed)
+  for lover in Thing.all {
+    due = loves(screened, love => love.who == lover)
+    for other in Thing.all {
+      for form in [
+        "who was 2 1 loved",
+        "who was 2 {lover.name} loved",
+        "who was 2 1 loved by the end",
+        "did she and the butler know 2 1 loved",
+      ] {
+        expect is_right(answer_after(screened, filled_in(form, lover, other)), due)
+      }
+    }
+
+    // "Her" is no name here, so this is still a passive.
+    expect is_right(
+      answer_after(screened, "is her {lover.name} loved"),
+      loves(screened, love => love.whom == lover),
+    )
+  }
+}
+
+test "what disgusted someone is what they're disgusted by" (ids: List<BeatId>, who: Thing) {
+  screened = Screening(strip_of(ids))
+  for verb in ["disgusted", "revolted", "bored", "delighted"] {
+    for name in ["the {who.name}", "{who.name}", "her", "him", "the vicar"] {
+      due = answer_after(screened, "what is {name} {verb} by?")
+      for form in ["what #?", "who #?", "why, what #?", "who #? why not"] {
+        expect answer_after(screened, form.replace("#", "{verb} {name}")) == due
+      }
+    }
+  }
+}
+
 test "a question may name several lovers, or several beloveds" {
   (all_love_soup, hers, his) = (
     "3b 11a 4a 11b 10a",
