@@ -34,6 +34,11 @@
   it. It never hides an unknown word, so "is the vicar his rival?" gets "What vicar?"
 - She answers for everyone that a question lists. "Are A and B in love?" and "are A and B engaged?"
   mean with each other.
+- "What disgusted A?" and "who disgusted A?" get just what "what is A disgusted by?" gets, which is
+  all of A's feelings. Likewise for "revolted", "bored" and "delighted". A is a single name, and the
+  line has no other word but "why".
+- Where two names, with at most "the" between them, come straight before "loved", the second does
+  the loving. The first doesn't narrow it, so "who was the woman he loved?" gets all of his loves.
 - She takes one question to a line, and turns the line away if any word but a lone "why" or "why
   not" follows its first "?". No other mark ends a question, not even a full-width one.
 - After any question, `why not` means `why` and draws no retort, alone or after the question mark.

@@ -95,7 +95,8 @@ table feeling_called(word: Str) -> Feeling? {
   else        => none
 }
 
-fn name(words: [Text]) -> Thing? {
+// A single name, with or without "the".
+pub fn name(words: [Text]) -> Thing? {
   match words {
     [word] | ["the", word] => thing_called(word)
     else => none

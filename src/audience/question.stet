@@ -133,7 +133,11 @@ pub fn parse(words: [Text]) -> Question? {
 
   subjects = subjects_in(words[..at], things[..at])
   objects = objects_in(words[at..], things[at..])
-  if is_passive(words, at) {
+  if one_affected(words) is some(feeler) {
+    Question { topic, named, who: [feeler] }
+  } else if lover_in_clause(words, things, at) is some(lover) {
+    Question { topic, named, who: [lover], whom: objects }
+  } else if is_passive(words, at) {
     by_at = at + (words[at..].find("by") else words.size - at)
 
     // "What was said to her?" has no name before its key word.
@@ -150,6 +154,22 @@ pub fn parse(words: [Text]) -> Question? {
     Question { topic, named, who: subjects, whom: subjects }
   } else {
     Question { topic, named, who: subjects, whom: objects }
+  }
+}
+
+// In "what disgusted the heroine?", the one who does the feeling comes after the key word.
+fn one_affected(words: [Text]) -> Thing? {
+  asked = words.filter(word => word != "why")
+  ["what" | "who", "disgusted" | "revolted" | "bored" | "delighted", ..] = asked else return none
+  plain.name(asked[2..])
+}
+
+// "Who was the woman he loved?" looks like a passive, but it's he who does the loving.
+fn lover_in_clause(words: [Text], things: [Thing?], at: Size) -> Thing? {
+  match (words[..at + 1], things[..at]) {
+    ([.., "loved"], [.., some(_), lover]) => lover
+    ([.., "the", _, "loved"], [.., some(_), _, lover]) => lover
+    else => none
   }
 }
 
