@@ -192,6 +192,21 @@ test "she answers for everyone that a question names" (seed: u64) {
   }
 }
 
+test "she heard a declaration, whether or not the love took" {
+  (scowl, sworn) = ("3b 1a 2d", "The captain swears undying love to the heroine")
+  line = each(
+    "did he say he loved her?",
+    "did he declare his love?",
+    "who swears undying love to the heroine?",
+    "did he make a declaration of love?",
+  )
+  expect answer(line, scowl) == [sworn]
+  expect answer(line) == [sworn, "The captain is in love with the heroine"]
+  expect answer(each("did she say she loved him?", "who loves her?"), scowl)
+    == ["I saw nothing of the kind."]
+  expect answer("does he love her?", scowl) == ["No, dear."]
+}
+
 test "each topic has its own beliefs" {
   expect answer("What is she looking at?") == ["The heroine looks at the microphone"]
   expect answer("Does the butler look guilty?") == ["The butler feels guilty about the heroine"]
