@@ -207,6 +207,40 @@ test "she heard a declaration, whether or not the love took" {
   expect answer("does he love her?", scowl) == ["No, dear."]
 }
 
+const forms_of_saying = "say says said saying declare declares declared declaring declaration "
+  + "declarations swear swears swore sworn swearing"
+
+// The sentences of her retelling in which someone swears love or is in love, from and to these.
+fn loves_and_vows(screened: Screening, from: Str, to: Str) -> List<Text> {
+  screened.beliefs
+    .map(belief => "{voice.tell(belief).cut('.').0}")
+    .filter(told => told.contains(" swears undying love to ") or told.contains(" is in love with "))
+    .filter(told => told.starts_with(from) and told.ends_with(to))
+}
+
+test "asked about words of love, she gives the declarations and the loves" (seed: u64) {
+  screened = shuffled_bin(seed)
+  for verb in forms_of_saying.words() {
+    expect is_right(answer_after(screened, "who {verb} love"), loves_and_vows(screened, "", ""))
+  }
+
+  for one in Thing.all {
+    from = "The {one.name} "
+    for (form, due) in [
+      ("did 1 declare any love", loves_and_vows(screened, from, "")),
+      ("who swore love to 1", loves_and_vows(screened, "", " the {one.name}")),
+      ("who said that 1 was loved", loves_and_vows(screened, "", " the {one.name}")),
+    ] {
+      expect is_right(answer_after(screened, filled_in(form, one, one)), due)
+    }
+
+    for other in Thing.all {
+      due = loves_and_vows(screened, from, " the {other.name}")
+      expect is_right(answer_after(screened, filled_in("did 1 say 1 loved 2", one, other)), due)
+    }
+  }
+}
+
 test "each topic has its own beliefs" {
   expect answer("What is she looking at?") == ["The heroine looks at the microphone"]
   expect answer("Does the butler look guilty?") == ["The butler feels guilty about the heroine"]
