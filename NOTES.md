@@ -39,6 +39,9 @@
   line has no other word but "why".
 - Where two names, with at most "the" between them, come straight before "loved", the second does
   the loving. The first doesn't narrow it, so "who was the woman he loved?" gets all of his loves.
+- A question about love that has any form of "say", "declare" or "swear" gets the declarations as
+  well as the loves, from and to those that it asks about, in the retelling's order. "Declaration"
+  counts as a form, and in such a question none of them draws "What declaration?" or the like.
 - She takes one question to a line, and turns the line away if any word but a lone "why" or "why
   not" follows its first "?". No other mark ends a question, not even a full-width one.
 - After any question, `why not` means `why` and draws no retort, alone or after the question mark.

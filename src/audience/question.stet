@@ -24,6 +24,7 @@ pub data Question {
   named: List<Name>,
   who: List<Thing> = [],
   whom: List<Thing> = [],
+  wants_declarations: Bool = false,  // As in "did he say he loved her?"
   flaw: Flaw? = none,
   plain: Plain? = none,  // If there is one, she answers it and ignores the topic.
 }
@@ -123,20 +124,36 @@ fn names_in(words: [Text], things: [Thing?]) -> List<Name> {
   names
 }
 
+const words_for_declaring = "say says said saying declare declares declared declaring declaration "
+  + "declarations swear swears swore sworn swearing"
+
+fn is_declaring(word: Str) -> Bool { words_for_declaring.words().has(word) }
+
 pub fn parse(words: [Text]) -> Question? {
   things = things_by_word(words)
-  named = names_in(words, things)
+  var named = names_in(words, things)
   (topic, at) = find_topic(words, things) else {
     if named.all(name => name.thing is none) { return none }
     return Question { topic: :anything, named }
   }
 
+  wants_declarations = topic == :love and words.any(word => is_declaring(word))
+
+  // "A declaration of love" names no thing for her to deny.
+  if wants_declarations { named.retain(name => not is_declaring(name.word)) }
+
+  (who, whom) = sides(words, things, topic, at)
+  Question { topic, named, who, whom, wants_declarations }
+}
+
+// The `who` and the `whom` of a question whose key word is `words[at]`.
+fn sides(words: [Text], things: [Thing?], topic: Topic, at: Size) -> (List<Thing>, List<Thing>) {
   subjects = subjects_in(words[..at], things[..at])
   objects = objects_in(words[at..], things[at..])
   if one_affected(words) is some(feeler) {
-    Question { topic, named, who: [feeler] }
+    ([feeler], [])
   } else if lover_in_clause(words, things, at) is some(lover) {
-    Question { topic, named, who: [lover], whom: objects }
+    ([lover], objects)
   } else if is_passive(words, at) {
     by_at = at + (words[at..].find("by") else words.size - at)
 
@@ -147,13 +164,13 @@ pub fn parse(words: [Text]) -> Question? {
       subjects
     }
 
-    Question { topic, named, who: objects_in(words[by_at..], things[by_at..]), whom }
+    (objects_in(words[by_at..], things[by_at..]), whom)
   } else if subjects.is_empty() and objects.size > 1 and words.has("between") {
-    Question { topic, named, who: objects, whom: objects }
+    (objects, objects)
   } else if subjects.size > 1 and objects.is_empty() and is_about_a_couple(words, topic) {
-    Question { topic, named, who: subjects, whom: subjects }
+    (subjects, subjects)
   } else {
-    Question { topic, named, who: subjects, whom: objects }
+    (subjects, objects)
   }
 }
 
@@ -304,6 +321,7 @@ fn Question.fits_idea(self, idea: Idea) -> Bool {
   match (@topic, idea) {
     (:feeling, :feels(_, _, _)) | (:looking, :looks(_, _)) => @runs(who, whom)
     (:speech, :says(_, _, _) | :answers(_, _, _)) => @runs(who, whom)
+    (:love, :says(_, :love_you, _)) => @wants_declarations and @runs(who, whom)
     (:marriage, :says(_, :marry_me, _)) => @joins(who, whom)
     (:props, :holds(_, prop) | :passes(_, prop, _)) =>
       @names(prop.thing) or @named.all(name => name.thing is some(thing) and idea.mentions(thing))
