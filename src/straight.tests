@@ -115,6 +115,27 @@ test "with no such beliefs, who gets nobody and what gets nothing" {
   expect reply("what is the butler holding?", each(rough_cut, "8a")) == [`"Nothing, dear."`]
 }
 
+test "she says what several are holding" {
+  expect reply("what are the captain and the heroine holding?")
+    == [" 10. The ring passes from the butler to the heroine. [9b 6a]"]
+  expect reply("what are the captain and the butler holding?{each("", " why")}")
+    == [`"Nothing, dear."`]
+  expect reply("what is the butler or the captain holding?", "3a 10a")
+    == ["  2. The captain has the ring. [3a]", "  4. The butler has the rose. [10a]"]
+  expect reply("what is the butler or the captain holding? why", "3a 10a") == [
+    "  2. The captain has the ring. [3a]",
+    "   - I saw it with my own eyes.",
+    "       3a  The captain kneels with a ring, and looks up.     looks ->",
+    "  4. The butler has the rose. [10a]",
+    "   - I saw it with my own eyes.",
+    "      10a  The butler smolders, a rose in his teeth.         <- longing",
+  ]
+  expect reply("what are the captain and the dog holding?") == [`"What dog? I saw no dog."`]
+  expect reply("what are the captain and the vicar holding?") == [`"What vicar? I saw no vicar."`]
+  expect reply("what aren't he and she holding?")
+    == [`"Ask me what I saw, dear, not what I didn't."`]
+}
+
 test "why explains a yes, without the Yes" {
   line = each("why is she disgusted by the butler?", "isn't she disgusted? why not?")
   expect reply(line, moods) == [
