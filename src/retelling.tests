@@ -225,6 +225,31 @@ test "her straight answers agree with her retelling of any cut" (seed: u64) {
   Model(drawn_cut(seed)).check_all()
 }
 
+test "asked what several are holding, she gives what she would for each" (
+  seed: u64,
+  first: Thing,
+  more: List<Thing>,
+  last: Thing,
+) {
+  model = Model(drawn_cut(seed))
+  names = ([first] + more + [last]).map(thing => "{thing.name}")
+  held = names.flat_map(name => model.holding(name, "ring") + model.holding(name, "rose"))
+  support = model.told.filter(one => held.has(one))
+  for list in [
+    names.join(" and "),
+    "the {names.join(" or the ")}",
+    "the {names[..names.size - 1].join(", the ")} and {last.name}",
+  ] {
+    for line in ["what are {list} holding", "what is {list} holding"] {
+      if names.first_where(name => not model.cast().has(name)) is some(unseen) {
+        expect model.reply(line) == said("What {unseen}? I saw no {unseen}.")
+      } else {
+        model.check_list(line, support, "Nothing, dear.")
+      }
+    }
+  }
+}
+
 // One letter more than the longest shot has.
 const letters = "abcde"
 
