@@ -23,6 +23,7 @@
 12. Asked about footage, she gives a belief just when its brackets cite that footage.
 13. Asking changes neither my cut nor the numbers of her beliefs.
 14. `move` never changes which beats are in my cut.
+15. Asked what several are holding, she gives just the beliefs that she'd give for each alone.
 
 ## Other rules
 - A microphone in the picture is what people look at, speak to and react to, whoever else is in it.
@@ -89,6 +90,8 @@ yes or no, and that includes "who's sad?", "were A and B engaged?", "does she no
   and any other by nothing.
 - "Who" and "what" get the beliefs that a yes would give, for everyone or for both props, or else
   "Nobody, dear." or "Nothing, dear." A `why` explains those beliefs, or repeats the remark.
+- Asked what several are holding, she gives each belief once, in the retelling's order. "And" and
+  "or" mean the same there, as do "is" and "are". Commas may stand for all but one "and" or "or".
 - With "why" before the question, after its question mark or as a follow-up, she leaves out the Yes
   or No. She explains a yes belief by belief. For a no, she lists these beliefs as the retelling
   prints and orders them, and always says the closing words:

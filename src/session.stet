@@ -45,7 +45,7 @@ const help = """
     will A marry B?                  is A going to marry B?
     is A sad? is A sad about B?      who is sad? who is sad about B?
     does A have the ring?            who has the ring?
-    what is A holding?
+    what is A holding?               what are A and B holding?
 
   For sad, you may say happy, angry, bored, disgusted or guilty, and for about,
   with, at or by. She'll say who has the rose, too.

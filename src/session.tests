@@ -138,7 +138,7 @@ test "a command's other names do the same" {
 test "the plain questions in the help really are plain" {
   rows = help.lines().filter(line => line.starts_with("  ") and line.contains(" A "))
   forms = rows.join("").trim_suffix("?").split('?').list()
-  expect forms.size == 15
+  expect forms.size == 16
   for form in forms {
     meant = command.parse(form.replace("A", "the butler").replace("B", "her"))
     expect meant is :ask(:story(asked), _) and asked.plain is not none

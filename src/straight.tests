@@ -302,6 +302,12 @@ test "a word more, a word less or a word out of place makes a question no longer
     "who has the soup",
     "what was he holding",
     "what is holding",
+    "what are he holding",
+    "what are he she holding",
+    "what are he and holding",
+    "what are he and the holding",
+    "what are he and her dog holding",
+    "what were he and she holding",
   )
   meant = command.parse(line)
   expect not (meant is :ask(:story(asked), _) and asked.plain is not none)

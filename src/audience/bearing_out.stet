@@ -31,7 +31,7 @@ pub spec fn is_straight(
       } else {
         given.remark is none
       }
-    :what(guesses) => gives_support(given, guesses, beliefs)
+    :what(holders) => gives_what_is_held(given, holders, beliefs)
       and if given.beliefs.is_empty() {
         given.remark == "Nothing, dear."
       } else {
@@ -44,6 +44,14 @@ pub spec fn is_straight(
 spec fn gives_support(given: Answer, guesses: [Guess], beliefs: [Belief]) -> Bool {
   given.closing is none and every index, belief in beliefs {
     given.beliefs.has(index) == guesses.any(guess => bears_out(belief, guess, beliefs))
+  }
+}
+
+// Whether she gives just the beliefs that leave a prop with one of these.
+spec fn gives_what_is_held(given: Answer, holders: [Thing], beliefs: [Belief]) -> Bool {
+  given.closing is none and every index, belief in beliefs {
+    given.beliefs.has(index)
+      == holders.any(who => any prop: Prop { bears_out(belief, :has(who, prop), beliefs) })
   }
 }
 

@@ -3,7 +3,7 @@
 pub module
 
 import ./film { Feeling, Prop, Thing }
-import ./question { thing_called }
+import ./question { thing_at, thing_called }
 
 // Something that the editor puts to her, for a yes or a no.
 pub type Guess =
@@ -14,8 +14,8 @@ pub type Guess =
   | feels(Thing, Feeling, about: Thing?)  // With none, the feeling may be about anything.
   | has(Thing, Prop)
 
-// "Who" makes the same guess of everyone, and "what" makes it of each prop.
-pub type Plain = whether(Guess) | who(List<Guess>) | what(List<Guess>)
+// "Who" makes the same guess of everyone, and "what" asks what some are holding.
+pub type Plain = whether(Guess) | who(List<Guess>) | what(holders: List<Thing>)
 
 // `words` are those before any question mark.
 pub fn parse(words: [Text]) -> Plain? {
@@ -32,9 +32,10 @@ fn form(words: [Text]) -> Plain? {
       held = try prop(words[2..])
       :who(Thing.all.map(who => Guess.has(who, held)))
     }
-    ["what", "is", .., "holding"] => {
-      who = try name(words[2..words.size - 1])
-      :what(Prop.all.map(held => Guess.has(who, held)))
+    ["what", "is" | "are", .., "holding"] => {
+      holders = words[2..words.size - 1]
+      if words[1] == "is" and name(holders) is some(who) { return :what([who]) }
+      :what(try several_names(holders))
     }
     [first, "t", ..] => :whether(try guess(try affirmative(first), words[2..]))
     [verb, ..] => :whether(try guess(verb, words[1..]))
@@ -101,6 +102,22 @@ pub fn name(words: [Text]) -> Thing? {
     [word] | ["the", word] => thing_called(word)
     else => none
   }
+}
+
+// Two or more names, joined by "and" or "or". Commas are gone by now, so in "he, she and the dog"
+// one name follows another.
+fn several_names(words: [Text]) -> List<Thing>? {
+  groups = words.split_where(word => word is "and" | "or")
+  if groups.size < 2 { return none }
+  var things = List<Thing>()
+  for group in groups {
+    if group is [] | [.., "the"] { return none }
+    for at, word in group {
+      if word != "the" { things.push_unique(try thing_at(group, at)) }
+    }
+  }
+
+  things
 }
 
 fn prop(words: [Text]) -> Prop? {

@@ -73,7 +73,7 @@ fn key_words(topic: Topic) -> Text {
   }
 }
 
-fn thing_at(words: [Text], at: Size) -> Thing? {
+pub fn thing_at(words: [Text], at: Size) -> Thing? {
   word = try words.get(at)
   if word == "her" and is_before_a_name(words, at) { none } else { thing_called(word) }
 }

@@ -14,8 +14,16 @@ pub fn answer(asked: Plain, beliefs: [Belief], wants_reasons: Bool) -> Answer {
 
   match asked {
     :whether(guess) => yes_or_no(guess, beliefs, wants_reasons)
-    :who(guesses) => list_or_deny(guesses, "Nobody, dear.", beliefs)
-    :what(guesses) => list_or_deny(guesses, "Nothing, dear.", beliefs)
+    :who(guesses) => list_or_deny(
+      beliefs,
+      "Nobody, dear.",
+      belief => guesses.any(guess => says_so(belief, guess, beliefs)),
+    )
+    :what(holders) => list_or_deny(
+      beliefs,
+      "Nothing, dear.",
+      belief => holders.any(who => Prop.all.any(prop => says_so(belief, :has(who, prop), beliefs))),
+    )
   }
 }
 
@@ -29,9 +37,8 @@ fn yes_or_no(guess: Guess, beliefs: [Belief], wants_reasons: Bool) -> Answer {
   }
 }
 
-fn list_or_deny(guesses: [Guess], denial: Str, beliefs: [Belief]) -> Answer {
-  support =
-    positions_where(beliefs, belief => guesses.any(guess => says_so(belief, guess, beliefs)))
+fn list_or_deny(beliefs: [Belief], denial: Str, is_wanted: fn(Belief) -> Bool) -> Answer {
+  support = positions_where(beliefs, is_wanted)
   Answer { remark: if support.is_empty() { denial } else { none }, beliefs: support }
 }
 
@@ -143,6 +150,14 @@ fn holder_in(belief: Belief, prop: Prop) -> Thing? {
 
 fn is_last_word_on(belief: Belief, prop: Prop, beliefs: [Belief]) -> Bool {
   beliefs.last_where(other => holder_in(other, prop) is not none) == belief
+}
+
+// Asked what several are holding, she gives just the beliefs that she'd give for each alone.
+pub proof fn several_hold_what_each_does(holders: [Thing], beliefs: [Belief], wants_reasons: Bool) {
+  claim every index in 0..beliefs.size {
+    answer(:what(holders), beliefs, wants_reasons).beliefs.has(index)
+      == holders.any(who => answer(:what([who]), beliefs, wants_reasons).beliefs.has(index))
+  }
 }
 
 // In any film, the sum that she gives against a love is under 3. Nor does she say Yes to one that
