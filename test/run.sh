@@ -62,3 +62,16 @@ expect_text 'What vicar? I saw no vicar.'
 expect_text 'all I saw in that face.'
 expect_text 'The microphone comes into the picture.'
 expect_text 'Your cut (6 beats): 1a-b 4a-b 9b 6a'
+
+# Questions of a megabyte about the longest cut, and a move of every shot.
+{
+  echo order $(seq 14)
+  printf 'what are '; many 'the dog, the soup and ' 50000; echo 'she holding'
+  printf 'who is '; many 'his ' 250000; echo love
+  many 'well ' 200000; echo 'did he say he loved the microphone'
+  echo drop 3c-d; echo move $(seq 14 -1 1) first
+} | "$PROGRAM" > out
+expect_text 'The spaniel fishes the ring out of the soup.'
+expect_text 'The captain is in love with the'
+expect_text 'The captain swears undying love to the microphone.'
+expect_text 'Your cut (37 beats): 14a-b 13a-b'
