@@ -37,7 +37,7 @@
   mean with each other.
 - "What disgusted A?" and "who disgusted A?" get just what "what is A disgusted by?" gets, which is
   all of A's feelings. Likewise for "revolted", "bored" and "delighted". A is a single name, and the
-  line has no other word but "why".
+  line has no other word but a "why" at either end.
 - Where two names, with at most "the" between them, come straight before "loved", the second does
   the loving. The first doesn't narrow it, so "who was the woman he loved?" gets all of his loves.
 - A question about love that has any form of "say", "declare" or "swear" gets the declarations as

@@ -124,10 +124,11 @@ fn names_in(words: [Text], things: [Thing?]) -> List<Name> {
   names
 }
 
-const words_for_declaring = "say says said saying declare declares declared declaring declaration "
-  + "declarations swear swears swore sworn swearing"
-
-fn is_declaring(word: Str) -> Bool { words_for_declaring.words().has(word) }
+fn is_declaring(word: Str) -> Bool {
+  word is "say" | "says" | "said" | "saying"
+    or word is "declare" | "declares" | "declared" | "declaring" | "declaration" | "declarations"
+    or word is "swear" | "swears" | "swore" | "sworn" | "swearing"
+}
 
 pub fn parse(words: [Text]) -> Question? {
   things = things_by_word(words)
@@ -176,7 +177,8 @@ fn sides(words: [Text], things: [Thing?], topic: Topic, at: Size) -> (List<Thing
 
 // In "what disgusted the heroine?", the one who does the feeling comes after the key word.
 fn one_affected(words: [Text]) -> Thing? {
-  asked = words.filter(word => word != "why")
+  start = if words is ["why", ..] { 1 } else { 0 }
+  asked = if words is [_, .., "why"] { words[start..words.size - 1] } else { words[start..] }
   ["what" | "who", "disgusted" | "revolted" | "bored" | "delighted", ..] = asked else return none
   plain.name(asked[2..])
 }
