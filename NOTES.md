@@ -1,10 +1,7 @@
 # Notes
 
 ## Open questions
-- What should she say about footage that isn't in my cut? The ticket has her recall "each beat", but
-  rule 1 comes first, so she recalls only those in the cut. With none, she says just "I made nothing
-  of it, dear." By rule 7 she says the same of footage that was never filmed, such as 15 or 3e, so a
-  mistyped name isn't pointed out as it is by a command.
+None.
 
 ## Rules that must always hold
 1. The viewer knows nothing from footage that I cut.
@@ -116,5 +113,7 @@ there were no such forms, and that includes "what about 3c and 4a?", "what about
   letters. It stands for whichever of those beats are in the cut, so `3a-z` is all she saw of shot 3.
 - She recalls those beats in the order of the cut. Then she gives each belief that cites any of
   them, once and in the retelling's order, or else says "I made nothing of it, dear."
+- Of footage that's cut or was never filmed, such as 15 or 3e, she says just that (rules 1 and 7).
+  So a mistyped name isn't pointed out as it is by a command.
 - With `why` or `why not`, she recalls nothing, and explains those beliefs or repeats the remark.
 - `why 3c` counts as a question, so a bare `why` repeats it, and `why? 3c` is two questions.

@@ -9,6 +9,7 @@ the same footage.
 
 It reads a line at a time. `bin` lists the footage, `add`, `move`, `drop`, `trim` and `order` edit
 it, `screen` runs the cut for her, and `help` has the rest. Anything else is taken as a question.
+`move` takes only the named beats that are in your cut, where `add` brings in the others too.
 A run of beats is `3a-c`, where two or more dots, an ellipsis or an en dash will do for the hyphen.
 
     > order 3c 4a
@@ -38,6 +39,7 @@ These get a straight answer. A and B are single names, with or without "the".
 | a theft | did A steal the ring |
 | a feeling | is A happy, sad, angry, bored, disgusted or guilty; who is sad (or any of those). "With", "at", "about" or "by" B may follow |
 | a prop | does A have the ring, or the rose; who has the ring, or the rose; what is A holding |
+| what several hold | what are A and B holding, with two or more names. "Is" and "or" will do too |
 
 Except for a prop, "was" and "did" will do for "is" and "does". Opening with "isn't", "doesn't",
 "won't" or the like changes nothing. Any other question gets the beliefs on its topic, with no yes
@@ -61,6 +63,19 @@ the next line.
       8. The heroine says no to the captain. [3c 5a]
          Counts -3.
     "That makes 0, and love takes 3."
+
+## Other questions
+She answers these by their topic, and knows a few more turns of phrase.
+- "His" is the captain, unless a name comes earlier ("does she return his love?") or straight after
+  it ("his ring").
+- "What disgusted A?" and "who disgusted A?" mean "what is A disgusted by?" Likewise for "revolted",
+  "bored" and "delighted".
+- In "who was the woman he loved?", the second of the two names does the loving.
+- A question about love with any form of "say", "declare" or "swear" gets the declarations too.
+
+There's a limit. Outside the forms listed on this page, she goes by key words and their order, so
+she may take a question the wrong way round, or deny what she saw. "What disgusted the heroine
+most?" gets what others feel about the heroine. `screen` gives all that she believes.
 
 ## Questions about footage
 To learn what some footage is doing for you, ask "what about F", "what did you see in F" or "what
@@ -140,13 +155,15 @@ They take each beat as `footage` logs it, and they don't rule out a crash.
 - An answer is to the last question from someone else.
 - She misses no look, line, feeling or answer, and counts none twice.
 
-**A plain question gets a straight answer (9, 10, 11).** These hold if she has seen everything that
-it names.
+**A plain question gets a straight answer (9, 10, 11, 15).** These hold if she has seen everything
+that it names.
 - Asked for a yes or a no, she says Yes just when one of her beliefs bears it out, and No just when
   none does. With a yes, she gives just the beliefs that say so.
 - Her reasons against a love are just its signs, each counted at its weight in NOTES.md. The counts
   add up to her sum, and it's under 3.
 - Her reasons for any no are among her beliefs about the cut as it stands.
+- Asked what several are holding, she gives just the beliefs that she'd give for each alone: those
+  that are her last word on a prop, and leave it with one of them. Their order is only tested.
 
 **A question about footage gets the beliefs that cite it (12, 13).**
 - She gives a belief just when it cites a beat of that footage, once and in order, or else says that
@@ -156,9 +173,10 @@ it names.
   filmed (1, 7).
 - No question changes the cut, and her beliefs and their numbers depend on nothing else.
 
-**An edit changes only what it names (5).**
-- No beat is in the cut twice. A splice, a drop or a trim leaves the other footage in its order, and
-  one that's refused changes nothing.
+**An edit changes only what it names (5, 14).**
+- No beat is in the cut twice. An add, a move, a drop or a trim leaves the other footage in its
+  order, and one that's refused changes nothing.
+- `move` never changes which beats are in the cut.
 - A drop or a trim takes out just what you asked it to. Where `add` and `move` put the footage is
   only tested, and so is that no good edit is refused.
 - Nothing but an edit or `undo` changes the cut, and `undo` brings back the cut from before the last
@@ -172,8 +190,8 @@ it names.
 - Which of her beliefs answer a question by its topic, and other remarks, such as "I never saw it
   change hands."
 - Which beliefs follow a No, which are her reasons for a no about anything but love, and that "who"
-  and "what" cover everyone and both props. Every plain question is tried against a slow model that
-  reads only her printed retelling.
+  covers everyone. Every plain question is tried against a slow model that reads only her printed
+  retelling, with drawn lists of names for what several are holding.
 - That the brackets, as printed, match the footage that you asked about. Every shot, beat and run
   is tried against the same slow model.
 - That her words name nothing but what she has seen and what you've just asked about (1). Her rule
