@@ -113,7 +113,7 @@ there were no such forms, and that includes "what about 3c and 4a?", "what about
   letters. It stands for whichever of those beats are in the cut, so `3a-z` is all she saw of shot 3.
 - She recalls those beats in the order of the cut. Then she gives each belief that cites any of
   them, once and in the retelling's order, or else says "I made nothing of it, dear."
-- Of footage that's cut or was never filmed, such as 15 or 3e, she says just that (rules 1 and 7).
-  So a mistyped name isn't pointed out as it is by a command.
+- Of footage that's cut or was never filmed, such as 15 or 3e, she recalls nothing and makes only
+  that remark (rules 1 and 7). So a mistyped name isn't pointed out as it is by a command.
 - With `why` or `why not`, she recalls nothing, and explains those beliefs or repeats the remark.
 - `why 3c` counts as a question, so a bare `why` repeats it, and `why? 3c` is two questions.
