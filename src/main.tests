@@ -32,3 +32,32 @@ test "it prompts only at a terminal, and answers each line as it comes" with sce
     expect game.wait_for_exit(1s) == 0
   })
 }
+
+const opening: [u8] = embed "transcripts/opening.txt"
+
+// Plays a transcript from a fresh start. A line that begins with ">" is typed, and the others are
+// what the game has to print after its opening.
+fn check_transcript(transcript: [u8]) {
+  var input = "", output = opening.utf8_lossy()
+  for line in transcript.utf8_lossy().lines() {
+    if line.strip_prefix(">") is some(typed) {
+      input.add("{typed.trim_start()}\n")
+    } else {
+      output.add("{line}\n")
+    }
+  }
+
+  played = run_command("", input: input)
+  expect played.stdout == output
+  expect played.exit_code == 0
+}
+
+const first_job: [u8] = embed "transcripts/first_job.txt"
+const every_job: [u8] = embed "transcripts/every_job.txt"
+const refusals: [u8] = embed "transcripts/refusals.txt"
+const listings: [u8] = embed "transcripts/listings.txt"
+
+test "commands print just what their transcripts have" with scenarios {
+  transcript = each(first_job, every_job, refusals, listings)
+  scenarios.run(main, autostart: false, () => check_transcript(transcript))
+}
