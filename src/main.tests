@@ -61,3 +61,13 @@ test "commands print just what their transcripts have" with scenarios {
   transcript = each(first_job, every_job, refusals, listings)
   scenarios.run(main, autostart: false, () => check_transcript(transcript))
 }
+
+const word_order: [u8] = embed "transcripts/word_order.txt"
+const why: [u8] = embed "transcripts/why.txt"
+const names: [u8] = embed "transcripts/names.txt"
+const reasons: [u8] = embed "transcripts/reasons.txt"
+
+test "questions get just the answers that their transcripts have" with scenarios {
+  transcript = each(word_order, why, names, reasons)
+  scenarios.run(main, autostart: false, () => check_transcript(transcript))
+}

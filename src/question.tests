@@ -59,6 +59,13 @@ test "whoever was disgusted or bored does the feeling" {
     == ["The heroine is delighted with the soup"]
 }
 
+test "a form allows for one why at each end, and no more" {
+  cut = "11a 4c 13b"
+  expect answer("why what disgusted her why", cut) == ["The heroine is revolted by the soup"]
+  expect answer(each("why why what disgusted her", "what disgusted her why? why"), cut)
+    == ["The captain is revolted by the heroine"]
+}
+
 test "the woman he loved is his love, and not hers" {
   line = each(
     "who was the woman he loved?",
@@ -284,6 +291,11 @@ test "his feelings are the captain's" {
   expect answer("who is his love?", "1a 7b 4a") == ["The captain is in love with the heroine"]
 }
 
+test "his is no name in a form that takes a single one" {
+  expect answer("what disgusted his", "11a 4c 13b")[0].starts_with("I didn't see that")
+  expect answer("is his sad", "1a 7c") == ["The captain grieves over the heroine"]
+}
+
 test "his names nobody after a name, or straight before one" {
   expect answer("does she return his love?", "1a 7b 4a")
     == ["The heroine is in love with the captain"]
@@ -337,6 +349,11 @@ test "she saw no such thing as a word that she doesn't know" {
   expect answer("Did he give an usher her ring?") == ["What usher? I saw no usher."]
   expect answer("Does the handsome captain love her?") == answer("Has the captain loved her?")
   expect command.parse("open the door") == :unknown
+}
+
+test "a closing why is a word that she doesn't know, if it comes after a, an or the" {
+  expect answer(each("who loves the why", "who loves the? why", "does she love a? why not"))
+    == ["What why? I saw no why."]
 }
 
 const nouns = "heroine she her woman lady girl captain he him hero suitor butler servant spaniel "
