@@ -1,7 +1,7 @@
 import random
 import ./audience/question
 import ./command
-import ./helpers { named, solutions, strip_of }
+import ./helpers { named, shuffled, solutions, strip_of }
 
 fn unmet(job: Size, cut: Str) -> List<Need> {
   all[job].needs.filter(need => not need.is_met_by(Screening(named(cut))))
@@ -50,9 +50,7 @@ test "a mark agrees with what she says when she's asked" (seed: u64) {
   for index, job in all {
     for _ in 0..10 {
       // A solution's own beats, in another order, often come near to doing the job.
-      var ids = copy named(solutions[index]).ids
-      rng.shuffle(edit ids)
-      screened = Screening(strip_of(ids))
+      screened = Screening(strip_of(shuffled(named(solutions[index]).ids, edit rng)))
       for need in job.needs {
         (line, words) = cross_examination(need) else continue
         asked = question.parse(command.words_of(line)) else panic("not a question")

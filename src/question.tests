@@ -1,11 +1,10 @@
-import random
 import ./audience/film { Thing }
 import ./audience/question { parse }
 import ./audience/story { Verdict }
 import ./audience/voice
 import ./command
 import ./footage { BeatId }
-import ./helpers { named, strip_of }
+import ./helpers { named, phrase, query_in, shuffled_bin, strip_of }
 import ./screening { Screening }
 
 // Her remark, and then the first sentence of each belief that she gives.
@@ -14,8 +13,7 @@ fn answer(text: Str, cut: Str = "3a-b 1b 3c 4a-b 9b-c 6a") -> List<Text> {
 }
 
 fn answer_after(screened: Screening, text: Str) -> List<Text> {
-  meant = command.parse(text) catch _ { panic("not a question") }
-  :ask(:story(asked), wants_reasons) = meant else panic("not a question")
+  (:story(asked), wants_reasons) = query_in(text) else panic("not about the story")
   given = asked.answer(screened.beliefs, wants_reasons)
   var sentences = List<Text>()
   if given.remark is some(remark) { sentences.push(remark) }
@@ -79,13 +77,6 @@ test "the woman he loved is his love, and not hers" {
 // Puts two names in place of the 1 and the 2 in a form of words.
 fn filled_in(form: Str, one: Thing, other: Thing) -> Text {
   form.replace("1", "the {one.name}").replace("2", "the {other.name}")
-}
-
-// The whole bin, in a drawn order. She sees everything, and nearly always a few loves.
-fn shuffled_bin(seed: u64) -> Screening {
-  var ids = List.filled_by(footage.entries.size, id => BeatId(id)), rng = random.new(seed)
-  rng.shuffle(edit ids)
-  Screening(strip_of(ids))
 }
 
 // Her sentence for each love that she believes in, out of those that are wanted.
@@ -306,11 +297,6 @@ test "his names nobody after a name, or straight before one" {
 
 type Picks = List<u8> where it.size <= 4
 
-fn picked(picks: Picks, choices: Str) -> List<Text> {
-  phrases = choices.split(',').list()
-  picks.map(pick => "{phrases[Int(pick) % phrases.size]}")
-}
-
 const phrases_for_his = "who,was,by,and,or,between,loved,love,feelings,rival,proposal,said,holding,"
   + "the vicar,the butler,she,her,dog,ring"
 
@@ -321,8 +307,8 @@ test "his stands for the captain's, unless a name comes earlier or straight afte
 ) {
   screened = Screening(strip_of(ids))
   for opening in 0..=earlier.size {
-    before = picked(earlier, phrases_for_his).first_items(opening).join(" ")
-    after = "{picked(later, phrases_for_his).join(" ")} in the story"
+    before = earlier.first_items(opening).map(pick => phrase(phrases_for_his, pick)).join(" ")
+    after = "{later.map(pick => phrase(phrases_for_his, pick)).join(" ")} in the story"
     near = command.words_of(before) + command.words_of(after).first_items(1)
     meaning = if near.any(word => nouns.words().has(word)) { "their" } else { "the captain's" }
     due = answer_after(screened, "so {before} {meaning} {after}").map(

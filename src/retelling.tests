@@ -2,9 +2,8 @@
 // printed words of her retelling and of the cut.
 import random
 import ./audience/film { Prop, Thing }
-import ./command
-import ./footage { BeatId }
-import ./helpers { named, solutions, strip_of }
+import ./footage
+import ./helpers { named, reply_after, shuffled, solutions, strip_of, whole_bin }
 import ./listing
 import ./screening { Screening }
 
@@ -39,12 +38,6 @@ fn Told.opens(self, openings: [Text]) -> Bool { openings.any(start => @words.sta
 
 fn Model.find(self, openings: [Text]) -> List<Told> { @told.filter(one => one.opens(openings)) }
 
-fn Model.reply(self, line: Str) -> List<Text> {
-  meant = command.parse(line) catch _ { panic("not a question") }
-  :ask(asked, wants_reasons) = meant else panic("not a question")
-  @screened.reply(asked, wants_reasons)
-}
-
 fn Model.explained(self, told: [Told]) -> List<Text> {
   told.flat_map(one => @screened.why(one.number))
 }
@@ -55,17 +48,18 @@ fn said(words: Str) -> List<Text> { ["\"{words}\""] }
 
 fn Model.check(self, line: Str, support: [Told], instead: [Told], why_not: [Text]) {
   if support.is_empty() {
-    expect @reply(line) == said("No, dear.") + printed(instead)
-    expect @reply("why {line}") == why_not
+    expect reply_after(@screened, line) == said("No, dear.") + printed(instead)
+    expect reply_after(@screened, "why {line}") == why_not
   } else {
-    expect @reply(line) == said("Yes, dear.") + printed(support)
-    expect @reply("why {line}") == @explained(support)
+    expect reply_after(@screened, line) == said("Yes, dear.") + printed(support)
+    expect reply_after(@screened, "why {line}") == @explained(support)
   }
 }
 
 fn Model.check_list(self, line: Str, support: [Told], denial: Str) {
-  expect @reply(line) == if support.is_empty() { said(denial) } else { printed(support) }
-  expect @reply("{line}? why")
+  expect reply_after(@screened, line)
+    == if support.is_empty() { said(denial) } else { printed(support) }
+  expect reply_after(@screened, "{line}? why")
     == if support.is_empty() { said(denial) } else { @explained(support) }
 }
 
@@ -215,9 +209,10 @@ test "her straight answers agree with her retelling of each job's cut" {
   Model(Screening(named(each(solutions)))).check_all()
 }
 
+// Any number of beats, in any order.
 fn drawn_cut(seed: u64) -> Screening {
-  var ids = List.filled_by(footage.entries.size, id => BeatId(id)), rng = random.new(seed)
-  rng.shuffle(edit ids)
+  var rng = random.new(seed)
+  ids = shuffled(whole_bin, edit rng)
   Screening(strip_of(ids.first_items(rng.below(ids.size + 1))))
 }
 
@@ -242,7 +237,7 @@ test "asked what several are holding, she gives what she would for each" (
   ] {
     for line in ["what are {list} holding", "what is {list} holding"] {
       if names.first_where(name => not model.cast().has(name)) is some(unseen) {
-        expect model.reply(line) == said("What {unseen}? I saw no {unseen}.")
+        expect reply_after(model.screened, line) == said("What {unseen}? I saw no {unseen}.")
       } else {
         model.check_list(line, support, "Nothing, dear.")
       }
@@ -272,8 +267,8 @@ fn Model.check_footage(self, name: Str, beats: [Text]) {
     .filter(line => beats.any(beat => line.starts_with("{beat.pad_start(7)}  ")))
   citing = @told.filter(one => one.cited().any(beat => beats.has(beat)))
   remark = if citing.is_empty() { said("I made nothing of it, dear.") } else { [] }
-  expect @reply("what about {name}?") == recalled + printed(citing) + remark
-  expect @reply("what about {name}? why") == @explained(citing) + remark
+  expect reply_after(@screened, "what about {name}?") == recalled + printed(citing) + remark
+  expect reply_after(@screened, "what about {name}? why") == @explained(citing) + remark
 }
 
 // Asks about the shot and each beat and run in it, whether it's in the cut, cut or never filmed.

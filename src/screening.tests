@@ -1,6 +1,5 @@
-import random
 import ./audience/film { Thing }
-import ./helpers { named, strip_of }
+import ./helpers { named, reply_after, shuffled_bin, strip_of }
 
 test "she retells the scene, and cites the shots for each belief" {
   expect Screening(named("3c 4a-b")).retell() == [
@@ -116,10 +115,7 @@ test "why lists just the beats that the belief cites" (ids: List<BeatId>) {
 }
 
 test "the whole bin, in any order, is retold within the page and with sources" (seed: u64) {
-  var ids = List<BeatId>(), rng = random.new(seed)
-  for id in 0..footage.entries.size { ids.push(id) }
-  rng.shuffle(edit ids)
-  screening = Screening(strip_of(ids))
+  screening = shuffled_bin(seed)
   var reports = List<Text>()
   for index, belief in screening.beliefs {
     lines = screening.report(index)
@@ -131,5 +127,5 @@ test "the whole bin, in any order, is retold within the page and with sources" (
 
   // Apart from her remarks, a retelling and the widest question both give every belief in full.
   expect screening.retell().filter(line => not line.starts_with("\"")) == reports
-  expect screening.reply(:story(Question { topic: :anything, named: [] }), false) == reports
+  expect reply_after(screening, "what happened?") == reports
 }

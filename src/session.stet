@@ -8,7 +8,7 @@ import ./page { paragraph }
 import ./screening { Query, Screening }
 import ./strip { Strip }
 
-const rough_cut = "1a 3a-b 1b 3c 4a-b 9b 6a"
+pub const rough_cut = "1a 3a-b 1b 3c 4a-b 9b 6a"
 const lights_up = "The lights come up. Mrs. Pym puts down her knitting."
 
 const help = """

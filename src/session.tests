@@ -1,14 +1,7 @@
 import unicode
 import ./audience/film { Thing }
 import ./footage { BeatId }
-import ./helpers { solutions, strip_of }
-
-// Types each line into a new game, and returns the last reply on one line.
-fn reply(lines: [Str]) -> Text {
-  var game = Session(), last = List<Text>()
-  for line in lines { last = game.respond(line) }
-  last.join(" ").words().list().join(" ")
-}
+import ./helpers { phrase, reply, solutions, strip_of }
 
 test "each edit reports the new cut" {
   expect reply(["order 1b, 3 4A"]) == "Your cut (6 beats): 1b 3a-d 4a"
@@ -234,15 +227,10 @@ table phrases(wording: Wording) -> Str {
   :neither => "why,does she,love,him,has the ring,the dog,whole,knot,nothing,captain t,'tis,isn'tt"
 }
 
-fn phrase(wording: Wording, pick: u8) -> Text {
-  choices = phrases(wording).split(',').list()
-  choices[Int(pick) % choices.size]
-}
-
 test "she turns away just the questions that ask who or what didn't" (sentence: Sentence) {
   var line = "well", has_asked = false, is_negative = false
   for (wording, pick) in sentence {
-    line += " {phrase(wording, pick)}"
+    line += " {phrase(phrases(wording), pick)}"
     if wording == :asking { has_asked = true }
     if wording == :denying and has_asked { is_negative = true }
     expect (reply([line]) == ask_what_i_saw) == is_negative
@@ -265,8 +253,8 @@ test "she turns away just the lines that go on after a question mark" (
   first: Sentence,
   second: Sentence,
 ) {
-  asked = "well {first.map(((wording, pick)) => phrase(wording, pick)).join(" ")}"
-  more = second.map(((wording, pick)) => phrase(wording, pick)).join(" ")
+  asked = "well {first.map(((wording, pick)) => phrase(phrases(wording), pick)).join(" ")}"
+  more = second.map(((wording, pick)) => phrase(phrases(wording), pick)).join(" ")
   for mark in ["?", " ?! ", "??” "] {
     for line in ["{asked}{mark}{more}", "{asked}{mark}{more}{mark}"] {
       if more == "" or more == "why" {
@@ -354,14 +342,13 @@ test "the game ends when the last job is done" {
 }
 
 type Verb = add | drop | trim | order | clear | undo | screen | why | job | who
-const vocabulary = "1 3 3c 3a-b 4 4a 9b 11 0 before after first she loves him ring has"
+const vocabulary = "1,3,3c,3a-b,4,4a,9b,11,0,before,after,first,she,loves,him,ring,has"
 
 test "any mix of commands gets a reply" (lines: List<(Verb, List<u8>)>, noise: Text) {
-  words = vocabulary.words().list()
   var game = Session()
   _ = game.respond(noise)
   for (verb, picks) in lines {
-    rest = picks.map(pick => words[Int(pick) % words.size]).join(" ")
+    rest = picks.map(pick => phrase(vocabulary, pick)).join(" ")
     expect not game.respond("{verb.name} {rest}").is_empty()
   }
 }
