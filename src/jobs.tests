@@ -1,7 +1,5 @@
 import random
-import ./audience/question
-import ./command
-import ./helpers { named, shuffled, solutions, strip_of }
+import ./helpers { named, reply_after, shuffled, solutions, strip_of }
 
 fn unmet(job: Size, cut: Str) -> List<Need> {
   all[job].needs.filter(need => not need.is_met_by(Screening(named(cut))))
@@ -32,15 +30,22 @@ test "a couple are engaged whichever of them gave the ring" {
   expect unmet(1, each("1a 7b 3a 4a 6a", "1a 7b 4a 6a 3a")) == []
 }
 
-// What a player would ask her to check a need, and the words in her reply that settle it.
-fn cross_examination(need: Need) -> (Text, Text)? {
+// What a player would ask her to check a need, by topic or plainly, and the words in her reply that
+// settle it.
+fn cross_examination(need: Need) -> (List<Text>, Text)? {
   :concludes(one, relation, other) = need else return none
   (who, whom) = ("the {one.name}", "the {other.name}")
   match relation {
-    :engaged_to => ("are {who} and {whom} engaged?", "is going to marry")
-    :refused => ("will {who} marry {whom}?", "{who} has turned {whom} down")
-    :jealous_of => ("is {who} jealous?", "{who} is jealous of {whom}")
-    :robbed => ("who is the thief?", "{who} stole the ring from {whom}")
+    :engaged_to =>
+      (["were {who} and {whom} engaged?", "are {who} and {whom} engaged?"], "is going to marry")
+    :refused => (
+      ["would {who} marry {whom}?", "why won't {who} marry {whom}?"],
+      "{who} has turned {whom} down",
+    )
+    :jealous_of =>
+      (["is {who} jealous?", "is {who} jealous of {whom}?"], "{who} is jealous of {whom}")
+    :robbed =>
+      (["who is the thief?", "did {who} steal the ring?"], "{who} stole the ring from {whom}")
     :loves | :intruded_on => panic("no job needs this yet")
   }
 }
@@ -52,10 +57,11 @@ test "a mark agrees with what she says when she's asked" (seed: u64) {
       // A solution's own beats, in another order, often come near to doing the job.
       screened = Screening(strip_of(shuffled(named(solutions[index]).ids, edit rng)))
       for need in job.needs {
-        (line, words) = cross_examination(need) else continue
-        asked = question.parse(command.words_of(line)) else panic("not a question")
-        said = screened.reply(:story(asked), false).join(" ").lower_ascii()
-        expect need.is_met_by(screened) == said.contains(words)
+        (lines, words) = cross_examination(need) else continue
+        for line in lines {
+          said = reply_after(screened, line).join(" ").lower_ascii()
+          expect need.is_met_by(screened) == said.contains(words)
+        }
       }
     }
   }

@@ -1,10 +1,9 @@
 import ./audience/film { Thing }
-import ./audience/question { parse }
 import ./audience/story { Verdict }
 import ./audience/voice
 import ./command
 import ./footage { BeatId }
-import ./helpers { named, phrase, query_in, shuffled_bin, strip_of }
+import ./helpers { named, phrase, query_in, reply_after, shuffled_bin, strip_of }
 import ./screening { Screening }
 
 // Her remark, and then the first sentence of each belief that she gives.
@@ -349,12 +348,12 @@ test "she names only what she has seen, or what the editor has just said" (ids: 
   screened = Screening(strip_of(ids.first_items(6)))  // A short cut leaves plenty unseen.
   screen = screened.cut.project()
   for noun in nouns.words() {
-    for opening in ["did you see the", "who loves the", "who has the", "who stole the"] {
-      words = command.words_of("{opening} {noun}")
-      asked = parse(words) else panic("not a question")
-      for word in command.words_of(screened.reply(:story(asked), false).join(" ")) {
+    for opening in [
+      "did you see the", "who loves the", "who has the", "who had the", "who stole the",
+    ] {
+      for word in command.words_of(reply_after(screened, "{opening} {noun}").join(" ")) {
         thing = Thing.from_name(word) else continue
-        expect words.has(word) or screen.any(beat => beat.shows(thing))
+        expect word == noun or screen.any(beat => beat.shows(thing))
       }
     }
   }
@@ -430,4 +429,4 @@ test "a question about the wedding hears of a refusal or an intruder" {
   ]
 }
 
-expect parse(["nice", "weather"]) is none
+expect command.parse("nice weather") == :unknown
