@@ -1,9 +1,11 @@
+// How a typed question is read, and which beliefs answer it by its topic.
+import unicode
 import ./audience/film { Thing }
 import ./audience/story { Verdict }
 import ./audience/voice
 import ./command
 import ./footage { BeatId }
-import ./helpers { named, phrase, query_in, reply_after, shuffled_bin, strip_of }
+import ./helpers { named, phrase, query_in, reply, reply_after, shuffled_bin, strip_of }
 import ./screening { Screening }
 
 // Her remark, and then the first sentence of each belief that she gives.
@@ -430,3 +432,93 @@ test "a question about the wedding hears of a refusal or an intruder" {
 }
 
 expect command.parse("nice weather") == :unknown
+
+test "a name in curly quotes is still a name" {
+  expect reply(["does she love the “captain”?"]).starts_with("\"No, dear.\" 11.")
+  expect reply(["has she loved the “captain”?"]).starts_with("\"I didn't see that")
+}
+
+test "a question means the same, whatever marks but ? stand between its words" (drawn: Char) {
+  for mark in "“”‘()[]*_/-–—…？\u{a0}{drawn}".chars {
+    if unicode.is_letter(mark) or mark.is_digit() or mark == '?' { continue }
+    for line in ["why does she love the captain", "did you see a dog"] {
+      marked = line.replace(" ", "{mark}")
+      expect command.parse("{mark}{marked}{mark}") == command.parse(line)
+    }
+  }
+}
+
+const ask_what_i_saw = `"Ask me what I saw, dear, not what I didn't."`
+
+test "she won't be asked what she didn't see" {
+  line = each("who does she not love?", "who doesn’t she love?", "what did he never say?")
+  expect reply([line]) == ask_what_i_saw
+  expect reply([line, "why"]) == ask_what_i_saw
+  expect reply(["doesn't she love him?"]) == reply(["does she love him?"])
+  expect reply(["why doesn't she love him?"]) == reply(["why does she love him?"])
+}
+
+type Wording = asking | denying | neither
+type Sentence = List<(Wording, u8)> where it.size <= 8
+
+table phrases(wording: Wording) -> Str {
+  :asking  => "who,Whom,WHAT,which,who's,'who'"
+  :denying => "not,NEVER,doesn't,isn’t,WON'T,can't,‘not’,'didn't'"
+  :neither => "why,does she,love,him,has the ring,the dog,whole,knot,nothing,captain t,'tis,isn'tt"
+}
+
+test "she turns away just the questions that ask who or what didn't" (sentence: Sentence) {
+  var line = "well", has_asked = false, is_negative = false
+  for (wording, pick) in sentence {
+    line += " {phrase(phrases(wording), pick)}"
+    if wording == :asking { has_asked = true }
+    if wording == :denying and has_asked { is_negative = true }
+    expect (reply([line]) == ask_what_i_saw) == is_negative
+    expect (reply([line, "why"]) == ask_what_i_saw) == is_negative
+  }
+}
+
+const one_at_a_time = `"One question at a time, dear."`
+
+test "she takes one question at a time" {
+  line = each("who does she love? who has the ring?", "who does the vicar not love? and the dog")
+  expect reply([line]) == one_at_a_time
+  expect reply([line, "why"]) == one_at_a_time
+  expect reply(["who does the vicar not love?"]) == ask_what_i_saw
+  expect reply(["who does she love??"]) == reply(["who does she love"])
+  expect reply(["who does she love? Why?"]) == reply(["why does she love"])
+}
+
+test "she turns away just the lines that go on after a question mark" (
+  first: Sentence,
+  second: Sentence,
+) {
+  asked = "well {first.map(((wording, pick)) => phrase(phrases(wording), pick)).join(" ")}"
+  more = second.map(((wording, pick)) => phrase(phrases(wording), pick)).join(" ")
+  for mark in ["?", " ?! ", "??” "] {
+    for line in ["{asked}{mark}{more}", "{asked}{mark}{more}{mark}"] {
+      if more == "" or more == "why" {
+        expect reply([line]) == reply(["{asked} {more}"])
+      } else if more is "why not" | "why ‘not’" {
+        expect reply([line]) == reply(["{asked} why"])
+      } else {
+        expect reply([line]) == one_at_a_time
+        expect reply([line, "why"]) == one_at_a_time
+      }
+    }
+  }
+}
+
+test "why not means why, alone or after a question mark" {
+  asked = each("who does she love", "does she love the dog", "who doesn't she love", "hello")
+  why_not = each("why not", "Why not?", "why, NOT?!")
+  expect reply([why_not]) == reply(["why"])
+  expect reply([asked, why_not]) == reply([asked, "why"])
+  expect reply(["{asked}? {why_not}"]) == reply(["{asked}? why"])
+}
+
+test "anywhere else, the not of why not is a word like any other" {
+  expect reply(["who does she love, why not?"]) == ask_what_i_saw
+  expect reply(["who does she love? {each("why not him", "not", "why why not")}"]) == one_at_a_time
+  expect reply(["why not 3"]).contains("I don't follow")
+}
