@@ -3,7 +3,8 @@
 pub module
 
 import ./film { Feeling, Prop, Thing }
-import ./question { thing_at, thing_called }
+import ./question { thing_at }
+import ./reading/vocabulary { affirmative, feeling_called, thing_called }
 
 // Something that the editor puts to her, for a yes or a no.
 pub type Guess =
@@ -43,17 +44,6 @@ fn form(words: [Text]) -> Plain? {
   }
 }
 
-// An apostrophe ends a word, so "isn't" comes as "isn" and "t".
-table affirmative(word: Str) -> Str? {
-  "isn"   => "is"
-  "wasn"  => "was"
-  "aren"  => "are"
-  "doesn" => "does"
-  "didn"  => "did"
-  "won"   => "will"
-  else    => none
-}
-
 fn guess(verb: Str, words: [Text]) -> Guess? {
   size = if words is ["the", ..] { 2 } else { 1 }
   who = try name(words.first_items(size))
@@ -84,16 +74,6 @@ fn mood(words: [Text]) -> (Feeling, Thing?)? {
     [_, "with" | "at" | "about" | "by", ..] => (feeling, some(try name(words[2..])))
     else => none
   }
-}
-
-table feeling_called(word: Str) -> Feeling? {
-  "happy"     => :joy
-  "sad"       => :sorrow
-  "angry"     => :anger
-  "bored"     => :boredom
-  "disgusted" => :disgust
-  "guilty"    => :guilt
-  else        => none
 }
 
 // A single name, with or without "the".

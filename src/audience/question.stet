@@ -4,6 +4,7 @@ pub module
 import ./bearing_out { is_straight }
 import ./film { Prop, Thing }
 import ./plain { Plain }
+import ./reading/vocabulary { thing_called }
 import ./story { Verdict }
 import ./straight
 import ./viewer { Belief }
@@ -42,37 +43,6 @@ pub data Answer { remark: Text?, beliefs: List<Size>, closing: Closing? = none }
 // She ends with the sum of the signs of love that she has listed, or else with set words.
 pub type Closing = sum(Int) | words(Text)
 
-pub table thing_called(word: Str) -> Thing? {
-  "heroine" or "she" or "her" or "woman" or "lady" or "girl" => :heroine
-  "captain" or "he" or "him" or "hero" or "suitor" => :captain
-  "butler" or "servant"                     => :butler
-  "spaniel" or "dog"                        => :spaniel
-  "soup" or "bowl"                          => :soup
-  "ring"                                    => :ring
-  "rose" or "flower"                        => :rose
-  "microphone" or "mic" or "mike" or "boom" => :microphone
-  "clapperboard" or "clapper" or "slate"    => :clapperboard
-  else                                      => none
-}
-
-fn key_words(topic: Topic) -> Text {
-  match topic {
-    :jealousy => "jealous jealousy rival"
-    :theft => "steal steals stole stolen thief theft rob robbed"
-    :marriage => "marry marries married marrying marriage wedding engaged engagement propose "
-      + "proposes proposed proposal"
-    :love => "love loves loved loving adore adores fancy fancies"
-    :feeling => "feel feels felt feeling feelings react reacts reacting like likes want wants long "
-      + "longs longing hate hates happy delighted smile smiling sad cry crying weep weeping "
-      + "grieve guilty bored revolted disgusted angry furious"
-    :looking => "look looks looked looking glance glances stare stares staring"
-    :speech => "say says said ask asks asked answer answers answered speak speaks offer offers "
-      + "accept accepts accepted refuse refuses refused"
-    :props => "has have had hold holds holding give gives gave got took where hands prop props"
-    :anything => "happen happens happened story scene think see"
-  }
-}
-
 pub fn thing_at(words: [Text], at: Size) -> Thing? {
   word = try words.get(at)
   if word == "her" and is_before_a_name(words, at) { none } else { thing_called(word) }
@@ -94,14 +64,6 @@ fn things_by_word(words: [Text]) -> List<Thing?> {
   things
 }
 
-const idioms = "end ending start beginning opening middle rest film movie picture plot cut shot "
-  + "first second next last whole same very one two couple pair lover lovers other most lot bit "
-  + "little way matter question reason a an the"
-
-const familiar_words: Set<Text> = Set.of(
-  (Topic.all.map(topic => key_words(topic)) + [idioms]).join(" ").words().map(word => "{word}")
-)
-
 // Whether the word seems to name something, as "vicar" does in "the vicar". In "the handsome
 // captain", "handsome" doesn't.
 fn is_strange_noun(words: [Text], at: Size) -> Bool {
@@ -109,7 +71,8 @@ fn is_strange_noun(words: [Text], at: Size) -> Bool {
 
   at > 0
     and words[at - 1] is "a" | "an" | "the"
-    and not familiar_words.has(words[at])
+    and vocabulary.topic_of(words[at]) is none
+    and not vocabulary.is_idiom(words[at])
     and thing_called(words[at]) is none
     and thing_at(words, at + 1) is none
 }
@@ -124,12 +87,6 @@ fn names_in(words: [Text], things: [Thing?]) -> List<Name> {
   names
 }
 
-fn is_declaring(word: Str) -> Bool {
-  word is "say" | "says" | "said" | "saying"
-    or word is "declare" | "declares" | "declared" | "declaring" | "declaration" | "declarations"
-    or word is "swear" | "swears" | "swore" | "sworn" | "swearing"
-}
-
 pub fn parse(words: [Text]) -> Question? {
   things = things_by_word(words)
   var named = names_in(words, things)
@@ -138,10 +95,10 @@ pub fn parse(words: [Text]) -> Question? {
     return Question { topic: :anything, named }
   }
 
-  wants_declarations = topic == :love and words.any(word => is_declaring(word))
+  wants_declarations = topic == :love and words.any(word => vocabulary.is_declaring(word))
 
   // "A declaration of love" names no thing for her to deny.
-  if wants_declarations { named.retain(name => not is_declaring(name.word)) }
+  if wants_declarations { named.retain(name => not vocabulary.is_declaring(name.word)) }
 
   (who, whom) = sides(words, things, topic, at)
   Question { topic, named, who, whom, wants_declarations }
@@ -204,31 +161,23 @@ fn objects_in(words: [Text], things: [Thing?]) -> List<Thing> {
   if words.has("or") { [] } else { things.filter_map(thing => thing) }
 }
 
-const words_for_anyone = "who whom what which anyone anybody anything someone somebody something"
-
 // "Are she and the butler in love?" means with each other, but "who do she and he love?" doesn't.
 fn is_about_a_couple(words: [Text], topic: Topic) -> Bool {
   sentence = words.join(" ")
   if sentence.contains("each other") or sentence.contains("one another") { return true }
   topic is :love | :marriage
-    and not words.any(word => word == "or" or words_for_anyone.words().has(word))
+    and not words.any(word => word == "or" or vocabulary.is_word_for_anyone(word))
 }
-
-// The key words that a passive turns around. One who is "revolted by" something still does the
-// feeling, so no feeling is among them.
-const participles = "loved looked asked answered accepted refused said proposed"
-const forms_of_be = "is are was were be been being isn aren wasn weren"
-const fillers = "the a and or both not t ever still really truly"
 
 // Whether the key word is used as in "is she loved?" or "who's she loved by?"
 fn is_passive(words: [Text], at: Size) -> Bool {
   require at < words.size
 
-  if not participles.words().has(words[at]) { return false }
+  if not vocabulary.is_participle(words[at]) { return false }
   helper =
-    words[..at].last_where(word => thing_called(word) is none and not fillers.words().has(word))
+    words[..at].last_where(word => thing_called(word) is none and not vocabulary.is_filler(word))
   if helper is some(verb) and verb is "has" | "have" | "had" { return false }
-  (helper is some(word) and forms_of_be.words().has(word))
+  (helper is some(word) and vocabulary.is_form_of_be(word))
     or words[at + 1..].first_where(word => word is not "at" | "to") == "by"
 }
 
@@ -236,14 +185,16 @@ fn is_passive(words: [Text], at: Size) -> Bool {
 // angry?" is about a feeling.
 fn find_topic(words: [Text], things: [Thing?]) -> (Topic, Size)? {
   mentions_prop = Prop.all.any(prop => things.has(prop.thing))
-    or words.any(word => word is "hands" | "prop" | "props" | "holding")
-  for topic in Topic.all {
+    or words.any(word => vocabulary.is_word_for_props(word))
+  var found: (Topic, Size)? = none
+  for at, word in words {
+    topic = vocabulary.topic_of(word) else continue
     if topic == :props and not mentions_prop { continue }  // Its key words are too common.
-    keys = key_words(topic)
-    if words.find_where(word => keys.words().has(word)) is some(at) { return (topic, at) }
+    if found is some((best, _)) and Int(best) <= Int(topic) { continue }
+    found = (topic, at)
   }
 
-  none
+  found
 }
 
 spec fn is_unseen(name: Name, beliefs: [Belief]) -> Bool {
