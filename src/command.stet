@@ -1,7 +1,8 @@
 // Works out what the player meant by a line.
 import unicode
-import ./audience/plain
 import ./audience/question { Flaw, Question }
+import ./audience/reading/plain
+import ./audience/reading/topical
 import ./notation
 import ./screening { Query }
 import ./strip { Spot, Strip }
@@ -97,8 +98,14 @@ fn parse_question(line: Str) -> Command {
 
   form = plain.parse(words)
   if not sequel.is_empty() { words.push("why") }
-  asked = question.parse(words) else return :unknown
-  :ask(:story(Question { ..asked, plain: form }), words.has("why"))
+  by_topic = topical.parse(words) else return :unknown
+  asked: Question = if form is some(exact) {
+    :plain(exact, by_topic.mentions)
+  } else {
+    :topical(by_topic)
+  }
+
+  :ask(:story(asked), words.has("why"))
 }
 
 // The footage that a sentence asks about. Its last word is read as a command would read it.
@@ -113,9 +120,7 @@ fn parse_footage(sentence: Str) -> notation.Name? {
   }
 }
 
-fn turned_away(flaw: Flaw) -> Command {
-  :ask(:story(Question { topic: :anything, named: [], flaw }), false)
-}
+fn turned_away(flaw: Flaw) -> Command { :ask(:story(:turned_away(flaw)), false) }
 
 // This takes the sentence and not its words, since the apostrophes matter.
 fn is_negative(sentence: Str) -> Bool {

@@ -1,5 +1,6 @@
 // How a typed question is read, and which beliefs answer it by its topic.
 import unicode
+import ./audience/answering
 import ./audience/film { Thing }
 import ./audience/story { Verdict }
 import ./audience/voice
@@ -15,7 +16,7 @@ fn answer(text: Str, cut: Str = "3a-b 1b 3c 4a-b 9b-c 6a") -> List<Text> {
 
 fn answer_after(screened: Screening, text: Str) -> List<Text> {
   (:story(asked), wants_reasons) = query_in(text) else panic("not about the story")
-  given = asked.answer(screened.beliefs, wants_reasons)
+  given = answering.answer_to(asked, screened.beliefs, wants_reasons)
   var sentences = List<Text>()
   if given.remark is some(remark) { sentences.push(remark) }
   for index in given.beliefs {

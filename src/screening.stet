@@ -1,4 +1,5 @@
 // Runs a cut for the viewer, and sets what she says beside the editor's names for the shots.
+import ./audience/answering
 import ./audience/question { Question }
 import ./audience/story
 import ./audience/viewer { Belief }
@@ -97,7 +98,7 @@ pub fn Screening.reply(self, query: Query, wants_reasons: Bool) -> List<Text> {
 }
 
 fn Screening.reply_on_story(self, asked: Question, wants_reasons: Bool) -> List<Text> {
-  answer = asked.answer(@beliefs, wants_reasons)
+  answer = answering.answer_to(asked, @beliefs, wants_reasons)
   var lines = List<Text>()
   if answer.remark is some(remark) { lines.push("\"{remark}\"") }
   for index in answer.beliefs {

@@ -133,7 +133,7 @@ test "the plain questions in the help really are plain" {
   expect forms.size == 16
   for form in forms {
     meant = command.parse(form.replace("A", "the butler").replace("B", "her"))
-    expect meant is :ask(:story(asked), _) and asked.plain is not none
+    expect meant is :ask(:story(:plain(_, _)), _)
   }
 
   expect help.lines().all(line => line.size < 80)

@@ -303,5 +303,5 @@ test "a word more, a word less or a word out of place makes a question no longer
     "what were he and she holding",
   )
   meant = command.parse(line)
-  expect not (meant is :ask(:story(asked), _) and asked.plain is not none)
+  expect meant is not :ask(:story(:plain(_, _)), _)
 }

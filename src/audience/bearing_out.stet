@@ -1,8 +1,8 @@
 // What it takes for her retelling to bear out a guess. Only claims use this, and it calls none of
 // the code that they judge.
+import ./answer { Answer }
 import ./film { Prop, Thing }
-import ./plain { Guess, Plain }
-import ./question { Answer }
+import ./question { Guess, Plain }
 import ./reasons
 import ./story { Relation, Verdict }
 import ./viewer { Belief }

@@ -1,14 +1,14 @@
 // Her straight answers to plain questions.
+import ./answer { Answer, Closing }
 import ./bearing_out { bears_out, count, counts_up, is_borne_out, is_straight }
 import ./film { Beat, Prop, Thing }
-import ./plain { Guess, Plain }
-import ./question { Answer, Closing }
+import ./question { Guess, Plain }
 import ./reasons
 import ./story { Relation, Verdict }
 import ./viewer { Belief, beliefs_from, positions_where }
 import ./watching
 
-pub fn answer(asked: Plain, beliefs: [Belief], wants_reasons: Bool) -> Answer {
+pub fn answer_to(asked: Plain, beliefs: [Belief], wants_reasons: Bool) -> Answer {
   claim every index in result.beliefs { index < beliefs.size }
   claim is_straight(result, asked, beliefs, wants_reasons)
 
@@ -155,8 +155,8 @@ fn is_last_word_on(belief: Belief, prop: Prop, beliefs: [Belief]) -> Bool {
 // Asked what several are holding, she gives just the beliefs that she'd give for each alone.
 pub proof fn several_hold_what_each_does(holders: [Thing], beliefs: [Belief], wants_reasons: Bool) {
   claim every index in 0..beliefs.size {
-    answer(:what(holders), beliefs, wants_reasons).beliefs.has(index)
-      == holders.any(who => answer(:what([who]), beliefs, wants_reasons).beliefs.has(index))
+    answer_to(:what(holders), beliefs, wants_reasons).beliefs.has(index)
+      == holders.any(who => answer_to(:what([who]), beliefs, wants_reasons).beliefs.has(index))
   }
 }
 
@@ -166,7 +166,7 @@ pub proof fn sum_falls_short(screen: [Beat], lover: Thing, beloved: Thing) {
   require watching.watch(screen) returns _
 
   spec beliefs = beliefs_from(screen)
-  claim if answer(:whether(:loves(lover, beloved)), beliefs, true).closing is some(closing) {
+  claim if answer_to(:whether(:loves(lover, beloved)), beliefs, true).closing is some(closing) {
     closing is :sum(total) and total < 3
   }
 

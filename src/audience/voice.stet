@@ -2,8 +2,8 @@
 // give away footage that she hasn't seen.
 pub module
 
+import ./answer { Closing }
 import ./film { Feeling, Line, Prop, Reply, Thing }
-import ./question { Closing }
 import ./story { Relation, Verdict }
 import ./viewer { Belief }
 import ./watching { Asked, Idea }

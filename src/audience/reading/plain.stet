@@ -2,21 +2,10 @@
 // each word of the line has to be part of the form.
 pub module
 
-import ./film { Feeling, Prop, Thing }
-import ./question { thing_at }
-import ./reading/vocabulary { affirmative, feeling_called, thing_called }
-
-// Something that the editor puts to her, for a yes or a no.
-pub type Guess =
-  | loves(Thing, Thing)
-  | jealous_of(Thing, Thing)
-  | engaged(Thing, Thing)
-  | stole_ring(Thing)
-  | feels(Thing, Feeling, about: Thing?)  // With none, the feeling may be about anything.
-  | has(Thing, Prop)
-
-// "Who" makes the same guess of everyone, and "what" asks what some are holding.
-pub type Plain = whether(Guess) | who(List<Guess>) | what(holders: List<Thing>)
+import ../film { Feeling, Prop, Thing }
+import ../question { Guess, Plain }
+import ./topical { thing_at }
+import ./vocabulary { affirmative, feeling_called, thing_called }
 
 // `words` are those before any question mark.
 pub fn parse(words: [Text]) -> Plain? {
