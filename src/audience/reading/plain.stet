@@ -4,8 +4,8 @@ pub module
 
 import ../film { Feeling, Prop, Thing }
 import ../question { Guess, Plain }
-import ./topical { thing_at }
-import ./vocabulary { affirmative, feeling_called, thing_called }
+import ./names
+import ./vocabulary { affirmative, feeling_called }
 
 // `words` are those before any question mark.
 pub fn parse(words: [Text]) -> Plain? {
@@ -24,8 +24,8 @@ fn form(words: [Text]) -> Plain? {
     }
     ["what", "is" | "are", .., "holding"] => {
       holders = words[2..words.size - 1]
-      if words[1] == "is" and name(holders) is some(who) { return :what([who]) }
-      :what(try several_names(holders))
+      if words[1] == "is" and names.single(holders) is some(who) { return :what([who]) }
+      :what(try names.several(holders))
     }
     [first, "t", ..] => :whether(try guess(try affirmative(first), words[2..]))
     [verb, ..] => :whether(try guess(verb, words[1..]))
@@ -35,16 +35,16 @@ fn form(words: [Text]) -> Plain? {
 
 fn guess(verb: Str, words: [Text]) -> Guess? {
   size = if words is ["the", ..] { 2 } else { 1 }
-  who = try name(words.first_items(size))
+  who = try names.single(words.first_items(size))
   rest = words[size..]
   match (verb, rest) {
-    ("does" | "did", ["love", ..]) => :loves(who, try name(rest[1..]))
-    ("is" | "was", ["in", "love", "with", ..]) => :loves(who, try name(rest[3..]))
-    ("is" | "was", ["jealous", "of", ..]) => :jealous_of(who, try name(rest[2..]))
-    ("is" | "was", ["engaged", "to", ..]) => :engaged(who, try name(rest[2..]))
-    ("are", ["and", .., "engaged"]) => :engaged(who, try name(rest[1..rest.size - 1]))
-    ("will", ["marry", ..]) => :engaged(who, try name(rest[1..]))
-    ("is" | "was", ["going", "to", "marry", ..]) => :engaged(who, try name(rest[3..]))
+    ("does" | "did", ["love", ..]) => :loves(who, try names.single(rest[1..]))
+    ("is" | "was", ["in", "love", "with", ..]) => :loves(who, try names.single(rest[3..]))
+    ("is" | "was", ["jealous", "of", ..]) => :jealous_of(who, try names.single(rest[2..]))
+    ("is" | "was", ["engaged", "to", ..]) => :engaged(who, try names.single(rest[2..]))
+    ("are", ["and", .., "engaged"]) => :engaged(who, try names.single(rest[1..rest.size - 1]))
+    ("will", ["marry", ..]) => :engaged(who, try names.single(rest[1..]))
+    ("is" | "was", ["going", "to", "marry", ..]) => :engaged(who, try names.single(rest[3..]))
     ("did", ["steal", "the", "ring"]) => :stole_ring(who)
     ("is" | "was", _) => {
       (feeling, about) = try mood(rest)
@@ -60,36 +60,12 @@ fn mood(words: [Text]) -> (Feeling, Thing?)? {
   feeling = try feeling_called(try words.first())
   match words {
     [_] => (feeling, none)
-    [_, "with" | "at" | "about" | "by", ..] => (feeling, some(try name(words[2..])))
+    [_, "with" | "at" | "about" | "by", ..] => (feeling, some(try names.single(words[2..])))
     else => none
   }
-}
-
-// A single name, with or without "the".
-pub fn name(words: [Text]) -> Thing? {
-  match words {
-    [word] | ["the", word] => thing_called(word)
-    else => none
-  }
-}
-
-// Two or more names, joined by "and" or "or". Commas are gone by now, so in "he, she and the dog"
-// one name follows another.
-fn several_names(words: [Text]) -> List<Thing>? {
-  groups = words.split_where(word => word is "and" | "or")
-  if groups.size < 2 { return none }
-  var things = List<Thing>()
-  for group in groups {
-    if group is [] | [.., "the"] { return none }
-    for at, word in group {
-      if word != "the" { things.push_unique(try thing_at(group, at)) }
-    }
-  }
-
-  things
 }
 
 fn prop(words: [Text]) -> Prop? {
-  ["the", word] = words else return none
-  Prop.all.first_where(held => thing_called(word) == held.thing)
+  if words is not ["the", _] { return none }
+  Prop.all.first_where(held => names.single(words) == held.thing)
 }

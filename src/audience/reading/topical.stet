@@ -3,160 +3,138 @@ pub module
 
 import ../film { Prop, Thing }
 import ../question { Mention, Sides, Topic, Topical }
-import ./plain
-import ./vocabulary { thing_called }
+import ./names { Word }
+import ./vocabulary
 
-pub fn thing_at(words: [Text], at: Size) -> Thing? {
-  word = try words.get(at)
-  if word == "her" and is_before_a_name(words, at) { none } else { thing_called(word) }
-}
+// A question, split at its key word.
+data Clause { before: [Word], key_word: Str, after: [Word] }
 
-fn is_before_a_name(words: [Text], at: Size) -> Bool {
-  words.get(at + 1) is some(next) and thing_called(next) is not none
-}
-
-// What each word of a whole question names. "His" is the captain only as its first name, and not
-// in "does she return his love?" or "his ring".
-fn things_by_word(words: [Text]) -> List<Thing?> {
-  var things = List.filled_by(words.size, at => thing_at(words, at))
-  first = words.find_where(word => word == "his" or thing_called(word) is not none)
-  if first is some(at) and words[at] == "his" and not is_before_a_name(words, at) {
-    things[at] = :captain
-  }
-
-  things
-}
-
-// Whether the word seems to name something, as "vicar" does in "the vicar". In "the handsome
-// captain", "handsome" doesn't.
-fn is_strange_noun(words: [Text], at: Size) -> Bool {
-  require at < words.size
-
-  at > 0
-    and words[at - 1] is "a" | "an" | "the"
-    and vocabulary.topic_of(words[at]) is none
-    and not vocabulary.is_idiom(words[at])
-    and thing_called(words[at]) is none
-    and thing_at(words, at + 1) is none
-}
-
-fn mentions_in(words: [Text], things: [Thing?]) -> List<Mention> {
-  var mentions = List<Mention>()
-  for at, word in words {
-    thing = things[at]
-    if thing is not none or is_strange_noun(words, at) { mentions.push(Mention { thing, word }) }
-  }
-
-  mentions
-}
-
-pub fn parse(words: [Text]) -> Topical? {
-  things = things_by_word(words)
-  var mentions = mentions_in(words, things)
-  (topic, at) = find_topic(words, things) else {
+pub fn parse(sentence: [Text]) -> Topical? {
+  words = names.in_context(sentence)
+  var mentions = names.mentions_in(words)
+  (topic, at) = find_topic(words) else {
     if mentions.all(mention => mention.thing is none) { return none }
     return Topical { topic: :anything, mentions }
   }
 
-  wants_declarations = topic == :love and words.any(word => vocabulary.is_declaring(word))
+  wants_declarations = topic == :love and words.any(word => vocabulary.is_declaring(word.text))
 
   // "A declaration of love" names no thing for her to deny.
   if wants_declarations {
     mentions.retain(mention => not vocabulary.is_declaring(mention.word))
   }
 
-  (who, whom) = sides(words, things, topic, at)
-  Topical { topic, mentions, sides: Sides { who, whom }, wants_declarations }
+  clause = Clause { before: words[..at], key_word: words[at].text, after: words[at + 1..] }
+  Topical { topic, mentions, sides: find_sides(sentence, clause, topic), wants_declarations }
 }
 
-// The `who` and the `whom` of a question whose key word is `words[at]`.
-fn sides(words: [Text], things: [Thing?], topic: Topic, at: Size) -> (List<Thing>, List<Thing>) {
-  subjects = subjects_in(words[..at], things[..at])
-  objects = objects_in(words[at..], things[at..])
-  if one_affected(words) is some(feeler) {
-    ([feeler], [])
-  } else if lover_in_clause(words, things, at) is some(lover) {
-    ([lover], objects)
-  } else if is_passive(words, at) {
-    by_at = at + (words[at..].find("by") else words.size - at)
-
-    // "What was said to her?" has no name before its key word.
-    whom = if subjects.is_empty() {
-      objects_in(words[at..by_at], things[at..by_at])
-    } else {
-      subjects
-    }
-
-    (objects_in(words[by_at..], things[by_at..]), whom)
-  } else if subjects.is_empty() and objects.size > 1 and words.has("between") {
-    (objects, objects)
-  } else if subjects.size > 1 and objects.is_empty() and is_about_a_couple(words, topic) {
-    (subjects, subjects)
-  } else {
-    (subjects, objects)
-  }
-}
-
-// In "what disgusted the heroine?", the one who does the feeling comes after the key word.
-fn one_affected(words: [Text]) -> Thing? {
-  start = if words is ["why", ..] { 1 } else { 0 }
-  asked = if words is [_, .., "why"] { words[start..words.size - 1] } else { words[start..] }
-  ["what" | "who", "disgusted" | "revolted" | "bored" | "delighted", ..] = asked else return none
-  plain.name(asked[2..])
-}
-
-// "Who was the woman he loved?" looks like a passive, but it's he who does the loving.
-fn lover_in_clause(words: [Text], things: [Thing?], at: Size) -> Thing? {
-  match (words[..at + 1], things[..at]) {
-    ([.., "loved"], [.., some(_), lover]) => lover
-    ([.., "the", _, "loved"], [.., some(_), _, lover]) => lover
-    else => none
-  }
-}
-
-// All of a list of names, or else the last, as in "does the butler know who she loves?"
-fn subjects_in(words: [Text], things: [Thing?]) -> List<Thing> {
-  first = things.find_where(thing => thing is not none) else return []
-  found = things.filter_map(thing => thing)
-  if words[first..].any(word => word is "and" | "or") { found } else { copy found.last_items(1) }
-}
-
-// She answers "this or that?" as she would "which?"
-fn objects_in(words: [Text], things: [Thing?]) -> List<Thing> {
-  if words.has("or") { [] } else { things.filter_map(thing => thing) }
-}
-
-// "Are she and the butler in love?" means with each other, but "who do she and he love?" doesn't.
-fn is_about_a_couple(words: [Text], topic: Topic) -> Bool {
-  sentence = words.join(" ")
-  if sentence.contains("each other") or sentence.contains("one another") { return true }
-  topic is :love | :marriage
-    and not words.any(word => word == "or" or vocabulary.is_word_for_anyone(word))
-}
-
-// Whether the key word is used as in "is she loved?" or "who's she loved by?"
-fn is_passive(words: [Text], at: Size) -> Bool {
-  require at < words.size
-
-  if not vocabulary.is_participle(words[at]) { return false }
-  helper =
-    words[..at].last_where(word => thing_called(word) is none and not vocabulary.is_filler(word))
-  if helper is some(verb) and verb is "has" | "have" | "had" { return false }
-  (helper is some(word) and vocabulary.is_form_of_be(word))
-    or words[at + 1..].first_where(word => word is not "at" | "to") == "by"
-}
-
-// Returns the topic and the position of its key word.
-fn find_topic(words: [Text], things: [Thing?]) -> (Topic, Size)? {
-  mentions_prop = Prop.all.any(prop => things.has(prop.thing))
-    or words.any(word => vocabulary.is_word_for_props(word))
+// Returns the topic and the position of its first key word.
+fn find_topic(words: [Word]) -> (Topic, Size)? {
+  mentions_prop = words.any(
+    word => Prop.all.any(prop => word.thing == prop.thing)
+      or vocabulary.is_word_for_props(word.text)
+  )
   var found: (Topic, Size)? = none
   for at, word in words {
-    topic = vocabulary.topic_of(word) else continue
+    topic = vocabulary.topic_of(word.text) else continue
     if topic == :props and not mentions_prop { continue }  // Its key words are too common.
     if found is some((best, _)) and Int(best) <= Int(topic) { continue }
     found = (topic, at)
   }
 
   found
+}
+
+// Each reading comes before any that would also take its questions, and get them wrong.
+fn find_sides(sentence: [Text], clause: Clause, topic: Topic) -> Sides {
+  // "What disgusted the heroine?" has the order of an active.
+  if feeler_at_end(sentence) is some(feeler) { return Sides { who: [feeler] } }
+
+  // "Who was the woman he loved?" looks like a passive.
+  if clause.second_of_two_names() is some(lover) {
+    return Sides { who: [lover], whom: objects_in(clause.after) }
+  }
+
+  // "Are she and the butler loved?" looks like a question about a couple.
+  if clause.is_passive() { return clause.passive_sides() }
+
+  // An active would put a couple on one side only.
+  active = Sides { who: subjects_in(clause.before), whom: objects_in(clause.after) }
+  if couple_in(active, sentence, topic) is some(couple) {
+    return Sides { who: couple, whom: couple }
+  }
+
+  active
+}
+
+// In "what disgusted the heroine?", the one who does the feeling comes after the key word.
+fn feeler_at_end(words: [Text]) -> Thing? {
+  start = if words is ["why", ..] { 1 } else { 0 }
+  asked = if words is [_, .., "why"] { words[start..words.size - 1] } else { words[start..] }
+  ["what" | "who", "disgusted" | "revolted" | "bored" | "delighted", ..] = asked else return none
+  names.single(asked[2..])
+}
+
+// Of two names straight before "loved", with at most "the" between them, the second does the
+// loving.
+fn Clause.second_of_two_names(self) -> Thing? {
+  if @key_word != "loved" { return none }
+  match @before {
+    [.., first, Word { text: "the", .. }, second] if first.thing is not none => second.thing
+    [.., first, second] if first.thing is not none => second.thing
+    else => none
+  }
+}
+
+// Whether the key word is used as in "is she loved?" or "who's she loved by?"
+fn Clause.is_passive(self) -> Bool {
+  if not vocabulary.is_participle(@key_word) { return false }
+  helper =
+    @before.last_where(word => word.as_name() is none and not vocabulary.is_filler(word.text))
+  if helper is some(verb) and verb.text is "has" | "have" | "had" { return false }
+  (helper is some(word) and vocabulary.is_form_of_be(word.text))
+    or @after.first_where(word => word.text is not "at" | "to")?.text == "by"
+}
+
+fn Clause.passive_sides(self) -> Sides {
+  by_at = @after.find_where(word => word.text == "by") else @after.size
+  subjects = subjects_in(@before)
+
+  // "What was said to her?" has no name before its key word.
+  whom = if subjects.is_empty() { objects_in(@after[..by_at]) } else { subjects }
+  Sides { who: objects_in(@after[by_at..]), whom }
+}
+
+// Those who are asked about with each other, as in "is there love between her and the butler?" or
+// "are she and the butler in love?"
+fn couple_in(active: Sides, sentence: [Text], topic: Topic) -> List<Thing>? {
+  match (active.who, active.whom) {
+    ([], [_, _, ..]) if sentence.has("between") => active.whom
+    ([_, _, ..], []) if means_each_other(sentence, topic) => active.who
+    else => none
+  }
+}
+
+// "Are she and the butler in love?" means with each other, but "who do she and he love?" doesn't.
+fn means_each_other(sentence: [Text], topic: Topic) -> Bool {
+  joined = sentence.join(" ")
+  if joined.contains("each other") or joined.contains("one another") { return true }
+  topic is :love | :marriage
+    and not sentence.any(word => word == "or" or vocabulary.is_word_for_anyone(word))
+}
+
+// All of a list of names, or else the last, as in "does the butler know who she loves?"
+fn subjects_in(words: [Word]) -> List<Thing> {
+  first = words.find_where(word => word.thing is not none) else return []
+  found = words.filter_map(word => word.thing)
+  if words[first..].any(word => word.text is "and" | "or") {
+    found
+  } else {
+    copy found.last_items(1)
+  }
+}
+
+// She answers "this or that?" as she would "which?"
+fn objects_in(words: [Word]) -> List<Thing> {
+  if words.any(word => word.text == "or") { [] } else { words.filter_map(word => word.thing) }
 }

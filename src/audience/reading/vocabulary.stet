@@ -55,15 +55,20 @@ pub table feeling_called(word: Str) -> Feeling? {
   else        => none
 }
 
-// These name no thing after "a", "an" or "the", as in "the end".
+pub table is_article(word: Str) -> Bool {
+  "a" or "an" or "the" => true
+  else                 => false
+}
+
+// These name no thing after an article, as in "the end".
 pub table is_idiom(word: Str) -> Bool {
   "end" or "ending" or "start" or "beginning" or "opening" or "middle" => true
   "rest" or "film" or "movie" or "picture" or "plot" or "cut" or "shot" => true
   "first" or "second" or "next" or "last" or "whole" or "same" or "very" => true
   "one" or "two" or "couple" or "pair" or "lover" or "lovers" or "other" => true
   "most" or "lot" or "bit" or "little" or "way" or "matter" or "question" => true
-  "reason" or "a" or "an" or "the" => true
-  else                             => false
+  "reason" => true
+  else     => false
 }
 
 pub table is_declaring(word: Str) -> Bool {
@@ -101,8 +106,8 @@ pub table is_form_of_be(word: Str) -> Bool {
 // These may come between a form of "be" and its participle, as names may.
 pub table is_filler(word: Str) -> Bool {
   "the" or "a" or "and" or "or" or "both" or "not" or "t" or "ever" => true
-  "still" or "really" or "truly" => true
-  else                           => false
+  "still" or "really" or "truly" or "her" => true
+  else                                    => false
 }
 
 // An apostrophe ends a word, so "isn't" comes as "isn" and "t".
