@@ -2,7 +2,8 @@ import random
 import ./command
 import ./footage { BeatId }
 import ./notation
-import ./screening { Query, Screening }
+import ./query { Query }
+import ./screening { Screening }
 import ./session { Session }
 import ./strip { Strip }
 

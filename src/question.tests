@@ -2,6 +2,7 @@
 import unicode
 import ./audience/answering
 import ./audience/film { Thing }
+import ./audience/reading/words { words_of }
 import ./audience/story { Verdict }
 import ./audience/voice
 import ./command
@@ -311,7 +312,7 @@ test "his stands for the captain's, unless a name comes earlier or straight afte
   for opening in 0..=earlier.size {
     before = earlier.first_items(opening).map(pick => phrase(phrases_for_his, pick)).join(" ")
     after = "{later.map(pick => phrase(phrases_for_his, pick)).join(" ")} in the story"
-    near = command.words_of(before) + command.words_of(after).first_items(1)
+    near = words_of(before) + words_of(after).first_items(1)
     meaning = if near.any(word => nouns.words().has(word)) { "their" } else { "the captain's" }
     due = answer_after(screened, "so {before} {meaning} {after}").map(
       line => line.replace("What captain? I saw no captain.", "Whom do you mean by 'his', dear?")
@@ -354,7 +355,7 @@ test "she names only what she has seen, or what the editor has just said" (ids: 
     for opening in [
       "did you see the", "who loves the", "who has the", "who had the", "who stole the",
     ] {
-      for word in command.words_of(reply_after(screened, "{opening} {noun}").join(" ")) {
+      for word in words_of(reply_after(screened, "{opening} {noun}").join(" ")) {
         thing = Thing.from_name(word) else continue
         expect word == noun or screen.any(beat => beat.shows(thing))
       }

@@ -9,14 +9,12 @@ import ./footage { BeatId }
 import ./listing
 import ./notation { Name, is_named }
 import ./page { paragraph }
+import ./query { Query }
 import ./strip { Strip }
 
 pub type Screening { pub readonly cut: Strip, pub readonly beliefs: List<Belief> }
   claim @beliefs == viewer.beliefs_from(@cut.project())
   claim every belief in @beliefs { viewer.is_founded(belief, @cut.project()) }
-
-// What the editor can ask her about. Footage is kept apart, since she doesn't know its names.
-pub type Query = story(Question) | footage(Name)
 
 // Whether this is one of the beats that gave her an impression on which the belief rests.
 spec fn is_cause(id: BeatId, belief: Belief, cut: Strip) -> Bool {
@@ -88,11 +86,11 @@ pub fn Screening.retell(self) -> List<Text> {
   lines + events + ["{upshot}"] + conclusions
 }
 
-pub fn Screening.reply(self, query: Query, wants_reasons: Bool) -> List<Text> {
-  claim if query is :footage(name) { result == @reply_on_footage(name, wants_reasons) }
+pub fn Screening.reply(self, asked: Query, wants_reasons: Bool) -> List<Text> {
+  claim if asked is :footage(name) { result == @reply_on_footage(name, wants_reasons) }
 
-  match query {
-    :story(asked) => @reply_on_story(asked, wants_reasons)
+  match asked {
+    :story(question) => @reply_on_story(question, wants_reasons)
     :footage(name) => @reply_on_footage(name, wants_reasons)
   }
 }

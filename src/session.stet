@@ -1,11 +1,13 @@
 // One sitting at the editing bench: takes a line, and returns the lines to print.
+import ./audience/reading/words { words_of }
 import ./command { Command, Edit }
 import ./desk { Desk }
 import ./footage { BeatId }
 import ./listing
 import ./notation
 import ./page { paragraph }
-import ./screening { Query, Screening }
+import ./query { Query }
+import ./screening { Screening }
 import ./strip { Strip }
 
 pub const rough_cut = "1a 3a-b 1b 3c 4a-b 9b 6a"
@@ -66,7 +68,7 @@ pub type Session {
 }
 
 pub fn Session.new() -> Session {
-  cut = notation.parse(command.words_of(rough_cut)) catch _ { panic("the rough cut is misspelled") }
+  cut = notation.parse(words_of(rough_cut)) catch _ { panic("the rough cut is misspelled") }
   Session { cut }
 }
 
@@ -129,7 +131,7 @@ pub fn Session.respond(edit self, line: Str) -> List<Text> {
   }
 
   // A move never changes which beats are in the cut.
-  claim if command.words_of(line) is ["move", ..] {
+  claim if words_of(line) is ["move", ..] {
     every id: BeatId { @cut.ids.has(id) == (old @cut).ids.has(id) }
   }
 

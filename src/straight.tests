@@ -1,4 +1,5 @@
 import ./audience/film { Prop, Thing }
+import ./audience/reading/words { words_of }
 import ./command
 import ./footage { BeatId }
 import ./helpers { named, reply_after, strip_of }
@@ -229,7 +230,7 @@ test "her reasons name and cite nothing that was cut" (ids: List<BeatId>, a: Thi
 
     // The rule on engagements speaks of a ring, whatever is in the cut.
     given = reply_after(screened, line).filter(row => row != it_takes_a_proposal).join(" ")
-    for word in command.words_of(given) {
+    for word in words_of(given) {
       thing = Thing.from_name(word) else continue
       expect line.contains(word) or screen.any(beat => beat.shows(thing))
     }

@@ -5,11 +5,12 @@ pub module
 import ../film { Feeling, Prop, Thing }
 import ../question { Guess, Plain }
 import ./names
+import ./sentence { Sentence }
 import ./vocabulary { affirmative, feeling_called }
 
-// `words` are those before any question mark.
-pub fn parse(words: [Text]) -> Plain? {
-  form(if words is ["why", ..] { words[1..] } else { words })
+// A "why" may come before a form or after its question mark, but can't be its last word.
+pub fn parse(typed: Sentence) -> Plain? {
+  if typed.closing_why == :before_mark { none } else { form(typed.words) }
 }
 
 fn form(words: [Text]) -> Plain? {

@@ -4,14 +4,21 @@ pub module
 import ../film { Prop, Thing }
 import ../question { Mention, Sides, Topic, Topical }
 import ./names { Word }
+import ./sentence { Sentence }
 import ./vocabulary
 
 // A question, split at its key word.
 data Clause { before: [Word], key_word: Str, after: [Word] }
 
-pub fn parse(sentence: [Text]) -> Topical? {
-  words = names.in_context(sentence)
+pub fn parse(typed: Sentence) -> Topical? {
+  words = names.in_context(typed.words)
   var mentions = names.mentions_in(words)
+
+  // She goes by a word's place, so after "the" even a closing "why" seems to name something.
+  if typed.closing_why is not none and words is [.., last] and vocabulary.is_article(last.text) {
+    mentions.push(Mention { thing: none, word: "why" })
+  }
+
   (topic, at) = find_topic(words) else {
     if mentions.all(mention => mention.thing is none) { return none }
     return Topical { topic: :anything, mentions }
@@ -25,7 +32,7 @@ pub fn parse(sentence: [Text]) -> Topical? {
   }
 
   clause = Clause { before: words[..at], key_word: words[at].text, after: words[at + 1..] }
-  Topical { topic, mentions, sides: find_sides(sentence, clause, topic), wants_declarations }
+  Topical { topic, mentions, sides: find_sides(typed.words, clause, topic), wants_declarations }
 }
 
 // Returns the topic and the position of its first key word.
@@ -46,9 +53,9 @@ fn find_topic(words: [Word]) -> (Topic, Size)? {
 }
 
 // Each reading comes before any that would also take its questions, and get them wrong.
-fn find_sides(sentence: [Text], clause: Clause, topic: Topic) -> Sides {
+fn find_sides(words: [Text], clause: Clause, topic: Topic) -> Sides {
   // "What disgusted the heroine?" has the order of an active.
-  if feeler_at_end(sentence) is some(feeler) { return Sides { who: [feeler] } }
+  if feeler_at_end(words) is some(feeler) { return Sides { who: [feeler] } }
 
   // "Who was the woman he loved?" looks like a passive.
   if clause.second_of_two_names() is some(lover) {
@@ -60,19 +67,15 @@ fn find_sides(sentence: [Text], clause: Clause, topic: Topic) -> Sides {
 
   // An active would put a couple on one side only.
   active = Sides { who: subjects_in(clause.before), whom: objects_in(clause.after) }
-  if couple_in(active, sentence, topic) is some(couple) {
-    return Sides { who: couple, whom: couple }
-  }
+  if couple_in(active, words, topic) is some(couple) { return Sides { who: couple, whom: couple } }
 
   active
 }
 
 // In "what disgusted the heroine?", the one who does the feeling comes after the key word.
 fn feeler_at_end(words: [Text]) -> Thing? {
-  start = if words is ["why", ..] { 1 } else { 0 }
-  asked = if words is [_, .., "why"] { words[start..words.size - 1] } else { words[start..] }
-  ["what" | "who", "disgusted" | "revolted" | "bored" | "delighted", ..] = asked else return none
-  names.single(asked[2..])
+  ["what" | "who", "disgusted" | "revolted" | "bored" | "delighted", ..] = words else return none
+  names.single(words[2..])
 }
 
 // Of two names straight before "loved", with at most "the" between them, the second does the
@@ -107,20 +110,20 @@ fn Clause.passive_sides(self) -> Sides {
 
 // Those who are asked about with each other, as in "is there love between her and the butler?" or
 // "are she and the butler in love?"
-fn couple_in(active: Sides, sentence: [Text], topic: Topic) -> List<Thing>? {
+fn couple_in(active: Sides, words: [Text], topic: Topic) -> List<Thing>? {
   match (active.who, active.whom) {
-    ([], [_, _, ..]) if sentence.has("between") => active.whom
-    ([_, _, ..], []) if means_each_other(sentence, topic) => active.who
+    ([], [_, _, ..]) if words.has("between") => active.whom
+    ([_, _, ..], []) if means_each_other(words, topic) => active.who
     else => none
   }
 }
 
 // "Are she and the butler in love?" means with each other, but "who do she and he love?" doesn't.
-fn means_each_other(sentence: [Text], topic: Topic) -> Bool {
-  joined = sentence.join(" ")
+fn means_each_other(words: [Text], topic: Topic) -> Bool {
+  joined = words.join(" ")
   if joined.contains("each other") or joined.contains("one another") { return true }
   topic is :love | :marriage
-    and not sentence.any(word => word == "or" or vocabulary.is_word_for_anyone(word))
+    and not words.any(word => word == "or" or vocabulary.is_word_for_anyone(word))
 }
 
 // All of a list of names, or else the last, as in "does the butler know who she loves?"
