@@ -19,7 +19,7 @@ fn answer_after(screened: Screening, text: Str) -> List<Text> {
   (:story(asked), wants_reasons) = query_in(text) else panic("not about the story")
   given = answering.answer_to(asked, screened.beliefs, wants_reasons)
   var sentences = List<Text>()
-  if given.remark is some(remark) { sentences.push(remark) }
+  if given.remark is some(remark) { sentences.push(voice.say(remark).trim_chars("\"")) }
   for index in given.beliefs {
     sentences.push(voice.tell(screened.beliefs[index]).cut('.').0)
   }

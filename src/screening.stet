@@ -73,17 +73,12 @@ fn Screening.report_where(self, is_wanted: fn(Belief) -> Bool) -> List<Text> {
 }
 
 pub fn Screening.retell(self) -> List<Text> {
-  if @beliefs.is_empty() { return ["\"Has it started, dear?\""] }
+  if @beliefs.is_empty() { return [voice.say(:empty_screen)] }
   events = @report_where(belief => belief is not :conclusion(_))
   conclusions = @report_where(belief => belief is :conclusion(_))
-  upshot = if conclusions.is_empty() {
-    "\"I couldn't tell you who loves whom. Is it French?\""
-  } else {
-    "\"So it's perfectly obvious.\""
-  }
-
-  var lines: List<Text> = ["\"Now, let me see.\""]
-  lines + events + ["{upshot}"] + conclusions
+  upshot = voice.say(if conclusions.is_empty() { :no_conclusions } else { :before_conclusions })
+  var lines: List<Text> = [voice.say(:before_events)]
+  lines + events + [upshot] + conclusions
 }
 
 pub fn Screening.reply(self, asked: Query, wants_reasons: Bool) -> List<Text> {
@@ -98,17 +93,15 @@ pub fn Screening.reply(self, asked: Query, wants_reasons: Bool) -> List<Text> {
 fn Screening.reply_on_story(self, asked: Question, wants_reasons: Bool) -> List<Text> {
   answer = answering.answer_to(asked, @beliefs, wants_reasons)
   var lines = List<Text>()
-  if answer.remark is some(remark) { lines.push("\"{remark}\"") }
+  if answer.remark is some(remark) { lines.push(voice.say(remark)) }
   for index in answer.beliefs {
     lines += if wants_reasons and answer.closing is none { @explain(index) } else { @report(index) }
-    if answer.closing is some(:sum(_)) { lines.push("     Counts {@beliefs[index].warmth()}.") }
+    if answer.closing is some(:sum(_)) { lines.push("     {voice.tell_count(@beliefs[index])}") }
   }
 
-  if answer.closing is some(closing) { lines.push("\"{voice.close(closing)}\"") }
+  if answer.closing is some(closing) { lines.push(voice.close(closing)) }
   lines
 }
-
-const made_nothing = "\"I made nothing of it, dear.\""
 
 // She looks for the name in the cut and never in the bin, so she can't recall what she didn't see.
 fn Screening.reply_on_footage(self, name: Name, wants_reasons: Bool) -> List<Text> {
@@ -117,19 +110,19 @@ fn Screening.reply_on_footage(self, name: Name, wants_reasons: Bool) -> List<Tex
   spec due = range_list(0, @beliefs.size).filter(index => cites(@beliefs[index], name, @cut))
   claim result == match (wants_reasons, due.is_empty()) {
     (false, false) => named.map(id => listing.beat_line(id)) + due.flat_map(index => @report(index))
-    (false, true) => named.map(id => listing.beat_line(id)) + [made_nothing]
+    (false, true) => named.map(id => listing.beat_line(id)) + [voice.say(:made_nothing)]
     (true, false) => due.flat_map(index => @explain(index))
-    (true, true) => [made_nothing]
+    (true, true) => [voice.say(:made_nothing)]
   }
 
   // Footage that isn't in the cut gets nothing out of her, whether or not it was ever filmed.
   claim before listing.beat_line(id, _) { @cut.ids.has(id) }
-  claim if not @cut.ids.any(id => is_named(id, name)) { result == [made_nothing] }
+  claim if not @cut.ids.any(id => is_named(id, name)) { result == [voice.say(:made_nothing)] }
 
   citing = @beliefs_citing(name)
   prove citing == due
   recalled = if wants_reasons { [] } else { @recall(name) }
-  if citing.is_empty() { return recalled + [made_nothing] }
+  if citing.is_empty() { return recalled + [voice.say(:made_nothing)] }
   recalled + citing.flat_map(index => if wants_reasons { @explain(index) } else { @report(index) })
 }
 
@@ -156,7 +149,7 @@ pub fn Screening.why(self, chosen: Int?) -> List<Text> {
   count = @beliefs.size
   if count == 0 { return @retell() }
   if chosen is some(number) and 1 <= number <= count { return @explain(number - 1) }
-  ["\"Why what, dear?\" Give the number of one of her beliefs, from 1 to {count}."]
+  ["{voice.say(:which_belief)} Give the number of one of her beliefs, from 1 to {count}."]
 }
 
 pub fn Screening.explain(self, index: Size) -> List<Text> {
@@ -176,20 +169,11 @@ pub fn Screening.explain(self, index: Size) -> List<Text> {
     lines += paragraph(voice.reason_for_relation(found.verdict.relation), "     ")
   }
 
-  for seen in belief.grounds() { lines += @exhibit(seen, remark_on(seen, belief)) }
-  lines
-}
-
-fn remark_on(seen: Impression, belief: Belief) -> Text {
-  match belief {
-    :event(_) => voice.reason_for_idea(seen.idea)
-    :cast(_) => voice.tell_idea(seen.idea)
-    :conclusion(found) => {
-      is_against = story.warmth(seen.idea) < 0 and found.verdict.relation == :loves
-      doubt = if is_against { " That did give me pause." } else { "" }
-      "{voice.tell_idea(seen.idea)} {voice.reason_for_idea(seen.idea)}{doubt}"
-    }
+  for seen in belief.grounds() {
+    lines += @exhibit(seen, voice.tell_ground(seen.idea, belief))
   }
+
+  lines
 }
 
 fn Screening.exhibit(self, seen: Impression, remark: Str) -> List<Text> {

@@ -1,5 +1,6 @@
 // One sitting at the editing bench: takes a line, and returns the lines to print.
 import ./audience/reading/words { words_of }
+import ./audience/voice
 import ./command { Command, Edit }
 import ./desk { Desk }
 import ./footage { BeatId }
@@ -155,7 +156,7 @@ fn Session.obey(edit self, meant: Command) -> List<Text> {
     :show_cut => listing.cut(@cut)
     :help => help.lines().map(line => "{line}")
     :nothing => []
-    :unknown => ["\"I don't follow, dear.\" Type help for the commands, and some questions."]
+    :unknown => ["{voice.say(:not_followed)} Type help for the commands, and some questions."]
     :quit => {
       @is_over = true
       ["You switch off the lamp."]

@@ -1,7 +1,7 @@
 // Picks out the beliefs that answer a question.
 pub module
 
-import ./answer { Answer }
+import ./answer { Answer, Remark }
 import ./bearing_out { is_straight }
 import ./film { Thing }
 import ./question { Mention, Question, Sides, Topical }
@@ -16,13 +16,13 @@ spec fn is_unseen(mention: Mention, beliefs: [Belief]) -> Bool {
 
 pub fn answer_to(asked: Question, beliefs: [Belief], wants_reasons: Bool) -> Answer {
   claim every index in result.beliefs { index < beliefs.size }
-  claim if asked is :turned_away(flaw) { result == Answer { remark: flaw.retort, beliefs: [] } }
+  claim if asked is :turned_away(flaw) { result == Answer { remark: :retort(flaw), beliefs: [] } }
 
   // A leading question, about something that she never saw, gets no beliefs out of her. Her remark
   // comes from the word for the first such thing, whether or not that was ever filmed.
   claim if asked is :plain(_, mentions) | :topical(Topical { mentions, .. })
       and mentions.first_where(mention => is_unseen(mention, beliefs)) is some(first) {
-    result.beliefs.is_empty() and result.remark == never_saw(first.word)
+    result.beliefs.is_empty() and result.remark == :never_saw(first.word)
   }
 
   // Any other plain question gets the answer that her retelling bears out.
@@ -32,7 +32,7 @@ pub fn answer_to(asked: Question, beliefs: [Belief], wants_reasons: Bool) -> Ans
   }
 
   match asked {
-    :turned_away(flaw) => Answer { remark: flaw.retort, beliefs: [] }
+    :turned_away(flaw) => Answer { remark: :retort(flaw), beliefs: [] }
     :plain(form, mentions) =>
       deny_unseen(mentions, beliefs) else straight.answer_to(form, beliefs, wants_reasons)
     :topical(topical) => deny_unseen(topical.mentions, beliefs) else by_topic(topical, beliefs)
@@ -42,16 +42,11 @@ pub fn answer_to(asked: Question, beliefs: [Belief], wants_reasons: Bool) -> Ans
 // Her answer if the question mentions anything that she never saw.
 fn deny_unseen(mentions: [Mention], beliefs: [Belief]) -> Answer? {
   first = try mentions.first_where(mention => not beliefs.any(belief => is_in(mention, belief)))
-  Answer { remark: never_saw(first.word), beliefs: [] }
+  Answer { remark: :never_saw(first.word), beliefs: [] }
 }
 
 fn is_in(mention: Mention, belief: Belief) -> Bool {
   mention.thing is some(thing) and belief.mentions(thing)
-}
-
-fn never_saw(word: Str) -> Text {
-  if word is "she" | "her" | "he" | "him" | "his" { return "Whom do you mean by '{word}', dear?" }
-  "What {word}? I saw no {word}."
 }
 
 fn by_topic(asked: Topical, beliefs: [Belief]) -> Answer {
@@ -60,21 +55,15 @@ fn by_topic(asked: Topical, beliefs: [Belief]) -> Answer {
       and not exact.any(
         index => beliefs[index] is :event(Impression { idea: :passes(_, _, _), .. })
       ) {
-    return Answer { remark: "I never saw it change hands.", beliefs: exact }
+    return Answer { remark: :no_handover, beliefs: exact }
   }
 
   if not exact.is_empty() { return Answer { remark: none, beliefs: exact } }
 
   // If the heroine doesn't love the captain, the editor will want to know whom she does love.
   near = find_answers(Topical { ..asked, sides: Sides { who: asked.sides.who } }, beliefs)
-  Answer {
-    remark: if near.is_empty() {
-      "I saw nothing of the kind."
-    } else {
-      "I didn't see that, but I'll tell you what I did see."
-    },
-    beliefs: near,
-  }
+  remark: Remark = if near.is_empty() { :nothing_of_the_kind } else { :something_else }
+  Answer { remark, beliefs: near }
 }
 
 fn find_answers(asked: Topical, beliefs: [Belief]) -> List<Size> {

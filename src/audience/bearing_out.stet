@@ -16,27 +16,19 @@ pub spec fn is_straight(
 ) -> Bool {
   match asked {
     :whether(guess) => if is_borne_out(guess, beliefs) {
-      (if wants_reasons { given.remark is none } else { given.remark == "Yes, dear." })
+      (if wants_reasons { given.remark is none } else { given.remark == :yes })
         and gives_support(given, [guess], beliefs)
     } else if wants_reasons {
       given.remark is none
         and given.closing is not none
         and if guess is :loves(lover, beloved) { counts_up(given, beliefs, lover, beloved) }
     } else {
-      given.remark == "No, dear." and given.closing is none
+      given.remark == :no and given.closing is none
     }
     :who(guesses) => gives_support(given, guesses, beliefs)
-      and if given.beliefs.is_empty() {
-        given.remark == "Nobody, dear."
-      } else {
-        given.remark is none
-      }
+      and if given.beliefs.is_empty() { given.remark == :nobody } else { given.remark is none }
     :what(holders) => gives_what_is_held(given, holders, beliefs)
-      and if given.beliefs.is_empty() {
-        given.remark == "Nothing, dear."
-      } else {
-        given.remark is none
-      }
+      and if given.beliefs.is_empty() { given.remark == :nothing } else { given.remark is none }
   }
 }
 

@@ -6,10 +6,7 @@ import ./film { Feeling, Prop, Thing }
 pub type Question = turned_away(Flaw) | plain(Plain, mentions: List<Mention>) | topical(Topical)
 
 // What makes her turn a question away, whatever is in the cut.
-pub table Flaw | retort: Str {
-  several      | "One question at a time, dear."
-  negative     | "Ask me what I saw, dear, not what I didn't."
-}
+pub type Flaw = several | negative
 
 // A thing, and the editor's word for it. If she hasn't seen it, the word is all that she may use.
 // `thing` is none if she doesn't know the word, as in "the vicar".

@@ -1,5 +1,5 @@
 // Her straight answers to plain questions.
-import ./answer { Answer, Closing }
+import ./answer { Answer, Closing, Remark }
 import ./bearing_out { bears_out, count, counts_up, is_borne_out, is_straight }
 import ./film { Beat, Prop, Thing }
 import ./question { Guess, Plain }
@@ -16,12 +16,12 @@ pub fn answer_to(asked: Plain, beliefs: [Belief], wants_reasons: Bool) -> Answer
     :whether(guess) => yes_or_no(guess, beliefs, wants_reasons)
     :who(guesses) => list_or_deny(
       beliefs,
-      "Nobody, dear.",
+      :nobody,
       belief => guesses.any(guess => says_so(belief, guess, beliefs)),
     )
     :what(holders) => list_or_deny(
       beliefs,
-      "Nothing, dear.",
+      :nothing,
       belief => holders.any(who => Prop.all.any(prop => says_so(belief, :has(who, prop), beliefs))),
     )
   }
@@ -30,14 +30,14 @@ pub fn answer_to(asked: Plain, beliefs: [Belief], wants_reasons: Bool) -> Answer
 fn yes_or_no(guess: Guess, beliefs: [Belief], wants_reasons: Bool) -> Answer {
   support = positions_where(beliefs, belief => says_so(belief, guess, beliefs))
   match (support.is_empty(), wants_reasons) {
-    (false, false) => Answer { remark: "Yes, dear.", beliefs: support }
+    (false, false) => Answer { remark: :yes, beliefs: support }
     (false, true) => Answer { remark: none, beliefs: support }
-    (true, false) => Answer { remark: "No, dear.", beliefs: instead_of(guess, beliefs) }
+    (true, false) => Answer { remark: :no, beliefs: instead_of(guess, beliefs) }
     (true, true) => why_not(guess, beliefs)
   }
 }
 
-fn list_or_deny(beliefs: [Belief], denial: Str, is_wanted: fn(Belief) -> Bool) -> Answer {
+fn list_or_deny(beliefs: [Belief], denial: Remark, is_wanted: fn(Belief) -> Bool) -> Answer {
   support = positions_where(beliefs, is_wanted)
   Answer { remark: if support.is_empty() { denial } else { none }, beliefs: support }
 }
@@ -87,11 +87,11 @@ fn why_not(guess: Guess, beliefs: [Belief]) -> Answer {
 
   closing: Closing = match guess {
     :loves(_, _) => :sum(listed.sum(index => beliefs[index].warmth()))
-    :jealous_of(_, _) => :words("It takes a glare at a rival.")
-    :engaged(_, _) => :words("It takes a proposal and a yes, or a ring between two people in love.")
-    :stole_ring(_) => :words("It takes a change of hands, and then a guilty face.")
-    :feels(_, _, _) => :words("That's all I saw in that face.")
-    :has(_, _) => :words("I go by where I saw it last.")
+    :jealous_of(_, _) => :jealousy
+    :engaged(_, _) => :engagement
+    :stole_ring(_) => :theft
+    :feels(_, _, _) => :feeling
+    :has(_, _) => :prop
   }
 
   Answer { remark: none, beliefs: listed, closing }

@@ -1,8 +1,8 @@
-// The viewer's words. A sentence names only the things in its belief, so that no turn of phrase can
-// give away footage that she hasn't seen.
+// All of the viewer's words, apart from those that the game's ending quotes. A sentence names only
+// the things in its belief, so that no turn of phrase can give away footage that she hasn't seen.
 pub module
 
-import ./answer { Closing }
+import ./answer { Closing, Remark }
 import ./film { Feeling, Line, Prop, Reply, Thing }
 import ./story { Relation, Verdict }
 import ./viewer { Belief }
@@ -22,7 +22,7 @@ fn series(items: [Text]) -> Text {
   "{items[..items.size - 1].join(", ")} and {items[items.size - 1]}"
 }
 
-pub fn tell_idea(idea: Idea) -> Text {
+fn tell_idea(idea: Idea) -> Text {
   deed = match idea {
     :appears(_) => "comes into the picture"
     :looks(_, some(sight)) => "looks at the {sight.name}"
@@ -115,8 +115,21 @@ table on_loving(lover: Thing, beloved: Thing) -> Str {
   _        | :clapperboard => "Some people like to be snapped at."
 }
 
+// What she says of one of the impressions that a belief rests on.
+pub fn tell_ground(idea: Idea, belief: Belief) -> Text {
+  match belief {
+    :event(_) => reason_for_idea(idea)
+    :cast(_) => tell_idea(idea)
+    :conclusion(found) => {
+      is_against = story.warmth(idea) < 0 and found.verdict.relation == :loves
+      doubt = if is_against { " That did give me pause." } else { "" }
+      "{tell_idea(idea)} {reason_for_idea(idea)}{doubt}"
+    }
+  }
+}
+
 // The assumption that took her from the beats to the idea.
-pub fn reason_for_idea(idea: Idea) -> Str {
+fn reason_for_idea(idea: Idea) -> Str {
   match idea {
     :appears(_) | :seems_guilty(_) | :holds(_, _) => "I saw it with my own eyes."
     :looks(_, some(_)) => "People look at whatever comes next."
@@ -130,18 +143,66 @@ pub fn reason_for_idea(idea: Idea) -> Str {
   }
 }
 
+const rule_of_engagement = "It takes a proposal and a yes, or a ring between two people in love."
+
 pub table reason_for_relation(relation: Relation) -> Str {
   :loves       => "I weighed every sign, for and against."
-  :engaged_to  => "It takes a proposal and a yes, or a ring between two people in love."
+  :engaged_to  => rule_of_engagement
   :refused     => "There was a proposal, and the last word on it was no."
   :intruded_on => "The question went one way, and the answer came from another."
   :jealous_of  => "Nobody glares at a rival like that for nothing."
   :robbed      => "First it changes hands, and then there's that guilty face."
 }
 
-pub fn close(closing: Closing) -> Text {
-  match closing {
-    :sum(total) => "That makes {total}, and love takes {story.warmth_of_love}."
-    :words(words) => words
+pub fn tell_count(sign: Belief) -> Text { "Counts {sign.warmth()}." }
+
+// Remarks and closings are all printed in quotation marks, and nothing else of hers is.
+fn quoted(words: Str) -> Text { "\"{words}\"" }
+
+pub fn say(remark: Remark) -> Text {
+  // The proofs of her straight answers end at these four cases, so their words are proved too.
+  claim match remark {
+    :yes => result == `"Yes, dear."`
+    :no => result == `"No, dear."`
+    :nobody => result == `"Nobody, dear."`
+    :nothing => result == `"Nothing, dear."`
+    else => true
   }
+
+  words: Text = match remark {
+    :yes => "Yes, dear."
+    :no => "No, dear."
+    :nobody => "Nobody, dear."
+    :nothing => "Nothing, dear."
+    :no_handover => "I never saw it change hands."
+    :nothing_of_the_kind => "I saw nothing of the kind."
+    :something_else => "I didn't see that, but I'll tell you what I did see."
+    :made_nothing => "I made nothing of it, dear."
+    :retort(:several) => "One question at a time, dear."
+    :retort(:negative) => "Ask me what I saw, dear, not what I didn't."
+    :never_saw(word) if word is "she" | "her" | "he" | "him" | "his" =>
+      "Whom do you mean by '{word}', dear?"
+    :never_saw(word) => "What {word}? I saw no {word}."
+    :which_belief => "Why what, dear?"
+    :not_followed => "I don't follow, dear."
+    :empty_screen => "Has it started, dear?"
+    :before_events => "Now, let me see."
+    :before_conclusions => "So it's perfectly obvious."
+    :no_conclusions => "I couldn't tell you who loves whom. Is it French?"
+  }
+
+  quoted(words)
+}
+
+pub fn close(closing: Closing) -> Text {
+  words: Text = match closing {
+    :sum(total) => "That makes {total}, and love takes {story.warmth_of_love}."
+    :jealousy => "It takes a glare at a rival."
+    :engagement => rule_of_engagement
+    :theft => "It takes a change of hands, and then a guilty face."
+    :feeling => "That's all I saw in that face."
+    :prop => "I go by where I saw it last."
+  }
+
+  quoted(words)
 }
