@@ -35,9 +35,13 @@ pub fn parse(line: Str) -> Command {
     ["bin" | "shots" | "takes"] => :show_bin
     ["bin" | "show", _, ..] => :show(notation.parse(operands(line)))
     ["cut" | "list" | "show"] => :show_cut
-    ["add" | "move", ..] => {
+    ["add", ..] => {
       (piece, spot) = parse_splice(operands(line))
-      :change(if words[0] == "add" { :splice(piece, spot) } else { :move(piece, spot) })
+      :change(:splice(piece, spot))
+    }
+    ["move", ..] => {
+      (piece, spot) = parse_splice(operands(line))
+      :change(:move(piece, spot))
     }
     ["drop" | "remove" | "cut", ..] => :change(:remove(notation.parse(operands(line))))
     ["trim", ..] => :change(:trim(notation.parse(operands(line))))

@@ -9,7 +9,7 @@ import ./notation
 import ./page { paragraph }
 import ./query { Query }
 import ./screening { Screening }
-import ./strip { Strip }
+import ./strip { Refusal, Strip }
 
 pub const rough_cut = "1a 3a-b 1b 3c 4a-b 9b 6a"
 const lights_up = "The lights come up. Mrs. Pym puts down her knitting."
@@ -182,7 +182,7 @@ fn Session.why(edit self, number: Int?) -> List<Text> {
 }
 
 fn Session.apply(edit self, change: Edit) -> List<Text> {
-  cut = edited(@cut, change) catch _ { return paragraph(refusal(change, @cut)) }
+  cut = edited(@cut, change) catch refusal { return paragraph(explanation(refusal)) }
   if cut.ids == @cut.ids { return ["That leaves the cut as it was."] }
   @earlier_cuts.push(@cut)
   @load(cut)
@@ -221,13 +221,8 @@ fn edited(take cut: Strip, change: Edit) -> Strip {
   cut
 }
 
-fn refusal(change: Edit, cut: Strip) -> Str {
-  not_in_cut = "That footage isn't in your cut."
-  match change {
-    :move(piece, _) if not cut.has_any_of(piece) => not_in_cut
-    :splice(_, _) | :move(_, _) =>
-      "To splice before or after something, name other footage that's in your cut."
-    :trim(_) => "Not all of that is in your cut. A trim only shortens: use add to put beats back."
-    :remove(_) | :replace(_) => not_in_cut
-  }
+table explanation(refusal: Refusal) -> Str {
+  :none_here    => "That footage isn't in your cut."
+  :not_all_here => "Not all of that is in your cut. A trim only shortens: use add to put beats back."
+  :no_anchor    => "To splice before or after something, name other footage that's in your cut."
 }

@@ -11,8 +11,11 @@ pub type Strip { pub readonly ids: List<BeatId> = [] }
 
 pub type Spot = first | last | before(Strip) | after(Strip)
 
-// The edit depends on footage that isn't in the strip.
-pub data NotInStrip {}
+// Why an edit can't be made.
+pub type Refusal =
+  | none_here     // The strip has none of the piece to move or remove.
+  | not_all_here  // A trim would keep a beat that the strip doesn't have.
+  | no_anchor     // Once the piece is lifted out, there's nothing left to splice it next to.
 
 pub fn Strip.new() -> Strip {
   claim result.ids == []
@@ -27,7 +30,7 @@ pub fn Strip.push(edit self, id: BeatId) -> Bool {
   true
 }
 
-pub fn Strip.has_any_of(self, piece: Strip) -> Bool { piece.ids.any(id => @ids.has(id)) }
+fn Strip.has_any_of(self, piece: Strip) -> Bool { piece.ids.any(id => @ids.has(id)) }
 
 // Splices `piece` in at `spot`, first lifting out any of it that's already here.
 pub fn Strip.splice(edit self, piece: Strip, spot: Spot) {
@@ -44,7 +47,7 @@ pub fn Strip.splice(edit self, piece: Strip, spot: Spot) {
   claim @ids.filter(id => not piece.ids.has(id)) == others
 
   rest = @ids.filter(id => not piece.ids.has(id))
-  at = position(rest, spot) else fail NotInStrip {}
+  at = position(rest, spot) else fail Refusal.no_anchor
   @ids = rest[..at] + piece.ids + rest[at..]
   prove rest[..at].filter(id => not piece.ids.has(id)) == rest[..at]
   prove rest[at..].filter(id => not piece.ids.has(id)) == rest[at..]
@@ -79,7 +82,7 @@ pub fn Strip.move(edit self, piece: Strip, spot: Spot) {
   claim every id: BeatId { @ids.has(id) == (old @ids).has(id) }
   claim @ids.filter(id => not piece.ids.has(id)) == (old @ids).filter(id => not piece.ids.has(id))
 
-  if not @has_any_of(piece) { fail NotInStrip {} }
+  if not @has_any_of(piece) { fail Refusal.none_here }
   present = Strip { ids: piece.ids.filter(id => @ids.has(id)) }
   proof filter_same(@ids, id => not present.ids.has(id), id => not piece.ids.has(id))
   @splice(present, spot)
@@ -91,7 +94,7 @@ pub fn Strip.remove(edit self, piece: Strip) {
   claim fails == not piece.ids.any(id => (old @ids).has(id))
   claim @ids == if fails { old @ids } else { (old @ids).filter(id => not piece.ids.has(id)) }
 
-  if not @has_any_of(piece) { fail NotInStrip {} }
+  if not @has_any_of(piece) { fail Refusal.none_here }
   @ids.retain(id => not piece.ids.has(id))
 }
 
@@ -101,7 +104,7 @@ pub fn Strip.trim_to(edit self, piece: Strip) {
   claim if fails { @ids == old @ids }
   claim if succeeds { @ids == (old @ids).filter(id => survives_trim(id, piece)) }
 
-  if not piece.ids.all(id => @ids.has(id)) { fail NotInStrip {} }
+  if not piece.ids.all(id => @ids.has(id)) { fail Refusal.not_all_here }
   @ids.retain(id => piece.ids.has(id) or not piece.has_shot_of(id))
 }
 

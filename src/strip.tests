@@ -23,11 +23,13 @@ test "a trim touches only the shots that it names" {
   expect cut == named("1a 1c 4b")
 }
 
-test "an edit that needs missing footage changes nothing" {
+test "an edit that needs missing footage says which, and changes nothing" {
   var cut = named("1 3a-b")
-  expect cut.splice(named("1a"), :before(named("4"))) fails NotInStrip {}
-  expect cut.splice(named("1"), :after(named("1b"))) fails NotInStrip {}
-  expect cut.remove(named("4")) fails NotInStrip {}
-  expect cut.trim_to(named("3b-c")) fails NotInStrip {}
+  expect cut.splice(named("1a"), :before(named("4"))) fails :no_anchor
+  expect cut.splice(named("1"), :after(named("1b"))) fails :no_anchor
+  expect cut.move(named("1a"), :before(named("4"))) fails :no_anchor
+  expect cut.move(named("7"), :before(named("4"))) fails :none_here
+  expect cut.remove(named("4")) fails :none_here
+  expect cut.trim_to(named("3b-c")) fails :not_all_here
   expect cut == named("1 3a-b")
 }
