@@ -19,6 +19,7 @@ pub fn Word.as_name(self) -> Thing? {
 // love?"
 pub fn in_context(words: [Text]) -> List<Word> {
   var found = List<Word>(), has_named = false
+  found.reserve(words.size)
   for at, text in words {
     thing: Thing? = match text {
       "her" | "his" if words.get(at + 1) is some(next) and thing_called(next) is not none => none

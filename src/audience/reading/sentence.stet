@@ -37,7 +37,12 @@ pub fn Sentence.wants_reasons(self) -> Bool {
 
 // This takes the text and not its words, since the apostrophes matter.
 fn is_negative(text: Str) -> Bool {
-  words = question_words(text.lower_ascii().replace("n't", "n not").replace("n’t", "n not"))
+  spelled_out = text.lower_ascii().replace("n't", "n not").replace("n’t", "n not")
+
+  // Most lines have no denial, and needn't be split a second time.
+  if not (spelled_out.contains("not") or spelled_out.contains("never")) { return false }
+
+  words = question_words(spelled_out)
   at = words.find_where(word => word is "who" | "whom" | "what" | "which") else return false
   words[at..].any(word => word is "not" | "never")
 }

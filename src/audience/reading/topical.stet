@@ -37,10 +37,7 @@ pub fn parse(typed: Sentence) -> Topical? {
 
 // Returns the topic and the position of its first key word.
 fn find_topic(words: [Word]) -> (Topic, Size)? {
-  mentions_prop = words.any(
-    word => Prop.all.any(prop => word.thing == prop.thing)
-      or vocabulary.is_word_for_props(word.text)
-  )
+  mentions_prop = words.any(word => speaks_of_props(word))
   var found: (Topic, Size)? = none
   for at, word in words {
     topic = vocabulary.topic_of(word.text) else continue
@@ -50,6 +47,11 @@ fn find_topic(words: [Word]) -> (Topic, Size)? {
   }
 
   found
+}
+
+fn speaks_of_props(word: Word) -> Bool {
+  some(thing) = word.thing else return vocabulary.is_word_for_props(word.text)
+  Prop.all.any(prop => prop.thing == thing)
 }
 
 // Each reading comes before any that would also take its questions, and get them wrong.
