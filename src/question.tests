@@ -298,6 +298,13 @@ test "his names nobody after a name, or straight before one" {
   expect answer("is the vicar his rival?") == ["What vicar? I saw no vicar."]
 }
 
+test "his may be the first of two names before loved" {
+  expect answer("so his the butler loved by in the story", "1a 7b 8a")
+    == ["I saw nothing of the kind."]
+  expect answer("so his the butler loved by in the story", "1a 7b 10a")
+    == ["The butler is in love with the captain"]
+}
+
 type Picks = List<u8> where it.size <= 4
 
 const phrases_for_his = "who,was,by,and,or,between,loved,love,feelings,rival,proposal,said,holding,"
@@ -313,7 +320,14 @@ test "his stands for the captain's, unless a name comes earlier or straight afte
     before = earlier.first_items(opening).map(pick => phrase(phrases_for_his, pick)).join(" ")
     after = "{later.map(pick => phrase(phrases_for_his, pick)).join(" ")} in the story"
     near = words_of(before) + words_of(after).first_items(1)
-    meaning = if near.any(word => nouns.words().has(word)) { "their" } else { "the captain's" }
+    meaning = if near.any(word => nouns.words().has(word)) {
+      "their"
+    } else if after.starts_with("the butler loved ") {
+      "the captain"  // An "'s" would come between the two names before "loved".
+    } else {
+      "the captain's"
+    }
+
     due = answer_after(screened, "so {before} {meaning} {after}").map(
       line => line.replace("What captain? I saw no captain.", "Whom do you mean by 'his', dear?")
     )
