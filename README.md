@@ -309,7 +309,8 @@ These have been tried on many cuts and questions, but haven't been proved for al
 - The brackets, as printed, match the footage that you asked about. Every shot, beat and run is
   checked against her printed retelling in the same way.
 - Her words name nothing but what she has seen and what you've just asked about (1). Her rule on
-  engagements is the exception, as it speaks of "a ring" whatever is in the cut.
+  engagements is the exception, as it speaks of "a ring" whatever is in the cut. The beats that she
+  lists are described as in `bin`, so they may mention something out of shot, as `13b` does.
 - She says who has a prop when she first sees it, and her last word on a prop leaves it with its
   last holder in the cut.
 - Her wording, the spelling of shot names and the wrapping of lines are right. A retelling or an

@@ -3,6 +3,7 @@ import ./audience/reading/words { words_of }
 import ./command
 import ./footage { BeatId }
 import ./helpers { named, reply_after, strip_of }
+import ./listing
 import ./screening { Screening }
 import ./session { rough_cut }
 
@@ -223,13 +224,17 @@ test "her reasons against a holder are everywhere that the prop has been" {
 test "her reasons name and cite nothing that was cut" (ids: List<BeatId>, a: Thing, b: Thing) {
   screened = Screening(strip_of(ids.first_items(10)))
   screen = screened.cut.project()
+  logged = screened.cut.ids.map(id => listing.beat_line(id, "   "))
   for form in "does 1 love 2,is 1 jealous of 2,will 1 marry 2,did 1 steal the ring,is 1 sad".split(
     ','
   ) {
     line = "why {form.replace("1", a.name).replace("2", b.name)}"
 
-    // The rule on engagements speaks of a ring, whatever is in the cut.
-    given = reply_after(screened, line).filter(row => row != it_takes_a_proposal).join(" ")
+    // The rule on engagements speaks of a ring, whatever is in the cut. The lines for the cut's own
+    // beats are the editor's log, and not her words.
+    given = reply_after(screened, line)
+      .filter(row => row != it_takes_a_proposal and not logged.has(row))
+      .join(" ")
     for word in words_of(given) {
       thing = Thing.from_name(word) else continue
       expect line.contains(word) or screen.any(beat => beat.shows(thing))
@@ -239,6 +244,15 @@ test "her reasons name and cite nothing that was cut" (ids: List<BeatId>, a: Thi
       expect named(cited.cut(']').0).ids.all(id => screened.cut.ids.has(id))
     }
   }
+}
+
+test "a beat is listed as the log describes it, even if that mentions something out of shot" {
+  expect ask("why is the heroine sad?", "13b 5b") == [
+    "  3. The heroine grieves over the captain. [13b 5b]",
+    "   - People react to whatever came before.",
+    "      13b  He treads where the spaniel has been, and gags.   <- disgust",
+    "       5b  She weeps. There was a lot of onion in it.        <- sorrow",
+  ]
 }
 
 test "what she never saw comes before a yes or a no" {
