@@ -221,6 +221,12 @@ test "her reasons against a holder are everywhere that the prop has been" {
   expect ask("why doesn't she have the ring?", "1a 14a") == [`"I go by where I saw it last."`]
 }
 
+const rule_for_a_yes = "     It takes a proposal and a yes, or a ring between two people in love."
+
+test "she gives her rule on engagements for a yes too, though she saw no ring" {
+  expect ask("why will she marry him?", "3c 4b")[1] == rule_for_a_yes
+}
+
 test "her reasons name and cite nothing that was cut" (ids: List<BeatId>, a: Thing, b: Thing) {
   screened = Screening(strip_of(ids.first_items(10)))
   screen = screened.cut.project()
@@ -233,7 +239,7 @@ test "her reasons name and cite nothing that was cut" (ids: List<BeatId>, a: Thi
     // The rule on engagements speaks of a ring, whatever is in the cut. The lines for the cut's own
     // beats are the editor's log, and not her words.
     given = reply_after(screened, line)
-      .filter(row => row != it_takes_a_proposal and not logged.has(row))
+      .filter(row => row != it_takes_a_proposal and row != rule_for_a_yes and not logged.has(row))
       .join(" ")
     for word in words_of(given) {
       thing = Thing.from_name(word) else continue
